@@ -3,6 +3,7 @@ import ./field { Field }
 import ./land { Land }
 import ./tundra { Spot, Tundra }
 import ./vector { Vector }
+import ./willow { Leaf }
 
 pub const middle = Vector { x: 2000.0, y: 1500.0 }
 
@@ -14,9 +15,16 @@ pub fn island(height: fn(Vector) -> F64, snow: fn(Vector) -> F64) -> Tundra {
   Tundra {
     land: Land { heights: Field(height), snow: Field(snow) },
     willows: [],
+    leaves: [],
     boulders: [],
     hatching: Spot { place: middle, heading: 0.0 },
   }
 }
 
 pub fn bare_plain() -> Tundra { island(_ => 50.0, _ => 0.0) }
+
+// Puts leaves at these distances east of the middle.
+pub fn with_leaves(take tundra: Tundra, distances: [F64]) -> Tundra {
+  tundra.leaves = distances.map(x => Leaf { place: middle + Vector { x }, angle: 0.0 })
+  tundra
+}

@@ -1,10 +1,11 @@
 // Everything that stays the same from one summer to the next.
+import json { Json }
 import math { tau }
 import random { Rng }
 import ./field { map_size }
 import ./land { Land }
 import ./vector { Vector }
-import ./willow { Willow }
+import ./willow { Leaf, Willow }
 
 const willow_attempts = 420
 const boulder_attempts = 260
@@ -13,15 +14,24 @@ pub data Boulder { center: Vector, radius: F64 }
 
 // A place, and the way that a caterpillar faces there.
 pub data Spot { place: Vector, heading: F64 }
+pub Spot is Json
 
-pub data Tundra { land: Land, willows: List<Willow>, boulders: List<Boulder>, hatching: Spot }
+pub data Tundra {
+  land: Land,
+  willows: List<Willow>,
+  // These are the leaves of all the willows. A leaf is known by its position in this list.
+  leaves: List<Leaf>,
+  boulders: List<Boulder>,
+  hatching: Spot,
+}
 
 pub fn Tundra.new(seed: u32) -> Tundra {
   var rng = random.new(seed)
   land = Land(seed)
   willows = plant_willows(land, edit rng)
   hatching = hatching_spot(land, willows)
-  var tundra = Tundra { land, willows, boulders: [], hatching }
+  leaves = willows.flat_map(willow => willow.leaves)
+  var tundra = Tundra { land, willows, leaves, boulders: [], hatching }
   for _ in 0..boulder_attempts {
     boulder = Boulder { center: anywhere(edit rng), radius: 15.0 + 26.0 * rng.float().powi(2) }
     if tundra.has_room_for(boulder) { tundra.boulders.push(boulder) }

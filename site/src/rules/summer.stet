@@ -1,0 +1,91 @@
+// One summer, from the thaw to the frost.
+import ./calendar { Day, Tick, first_tick_of, frost_tick, thaw_day }
+import ./caterpillar { Caterpillar, Controls }
+import ./tundra { Spot, Tundra }
+import ./vector { Vector }
+import ./willow { Leaf }
+
+const bite_reach = 25.0
+const trail_spacing = 22.0
+
+pub type Summer {
+  pub readonly thaw: Day,
+  pub readonly tick: Tick,
+  pub readonly caterpillar: Caterpillar,
+  pub readonly eaten: Set<Int> = Set(),
+  footprints: List<Vector>,
+}
+
+pub fn Summer.new(tundra: Tundra, start: Spot) -> Summer {
+  thaw = thaw_day(tundra.land.snow_depth(start.place))
+  Summer {
+    thaw,
+    tick: first_tick_of(thaw),
+    caterpillar: Caterpillar(start),
+    footprints: [start.place],
+  }
+}
+
+pub fn Summer.day(self) -> Day { calendar.day_of(@tick) }
+pub fn Summer.is_over(self) -> Bool { @tick == frost_tick }
+pub fn Summer.leaf_count(self) -> Size { @eaten.size }
+
+// The way that the caterpillar has come, from where it woke to where it is.
+pub fn Summer.trail(self) -> List<Vector> { @footprints + [@caterpillar.place] }
+
+// Runs one tick, and returns the leaf that was eaten in it.
+pub fn Summer.advance(edit self, controls: Controls, tundra: Tundra) -> Int? {
+  claim if old @is_over() { identical(self, old self) } else { @tick == old @tick + 1 }
+  claim @thaw == old @thaw
+
+  // The count goes up by one for a leaf that was still there, and at no other time.
+  claim match result {
+    some(id) => not (old @eaten).has(id) and @leaf_count() == old @leaf_count() + 1
+    none => @leaf_count() == old @leaf_count()
+  }
+
+  // That leaf goes, no other does, and none comes back.
+  claim every id: Int {
+    @eaten.has(id) == ((old @eaten).has(id) or result == some(id))
+  }
+
+  // It eats a leaf whenever it can reach one, and never one that it can't.
+  claim if result is some(id) {
+    0 <= id < tundra.leaves.size and can_bite(@caterpillar, tundra.leaves[id], tundra, @tick)
+  }
+
+  claim if result is none and not old @is_over() {
+    every id, leaf in tundra.leaves {
+      @eaten.has(id) or not can_bite(@caterpillar, leaf, tundra, @tick)
+    }
+  }
+
+  if @is_over() { return none }
+  @caterpillar.advance(controls, tundra, @tick)
+  @tick += 1
+  @leave_footprint()
+  id = try @leaf_to_eat(tundra)
+  @eaten.add(id)
+  id
+}
+
+fn Summer.leaf_to_eat(self, tundra: Tundra) -> Int? {
+  for id, leaf in tundra.leaves {
+    if can_bite(@caterpillar, leaf, tundra, @tick) and not @eaten.has(id) { return id }
+  }
+
+  none
+}
+
+fn can_bite(eater: Caterpillar, leaf: Leaf, tundra: Tundra, tick: Tick) -> Bool {
+  eater.place.distance_to(leaf.place) < bite_reach
+    and eater.posture != :curled
+    and not tundra.land.is_snowy(leaf.place, tick)
+}
+
+// Footprints are rounded, so that a saved trail is short.
+fn Summer.leave_footprint(edit self) {
+  place = @caterpillar.place
+  if @footprints.last() is some(last) and last.distance_to(place) < trail_spacing { return }
+  @footprints.push(Vector { x: place.x.round(), y: place.y.round() })
+}

@@ -1,0 +1,51 @@
+import ./samples { bare_plain, island, middle, with_leaves }
+
+const crawl = Controls { posture: :crawling }
+
+// Returns the leaves in the order that they were eaten.
+fn Summer.play(edit self, ticks: Int, controls: Controls, tundra: Tundra) -> List<Int> {
+  var bites = List<Int>()
+  for _ in 0..ticks {
+    if @advance(controls, tundra) is some(id) { bites.push(id) }
+  }
+
+  bites
+}
+
+test "it eats the leaves on its way, and leaves the one behind it" {
+  tundra = with_leaves(bare_plain(), [120.0, -60.0, 60.0])
+  var summer = Summer(tundra, tundra.hatching)
+  expect summer.play(600, crawl, tundra) == [2, 0]
+  expect summer.leaf_count() == 2
+}
+
+test "lying on two leaves all summer counts each of them once" {
+  tundra = with_leaves(bare_plain(), [5.0, 5.0])
+  var summer = Summer(tundra, tundra.hatching)
+  expect summer.play(5000, Controls {}, tundra) == [0, 1]
+  expect summer.leaf_count() == 2 and summer.is_over()
+}
+
+test "a leaf under snow can't be eaten until the day that it melts out" {
+  tundra =
+    with_leaves(island(_ => 50.0, place => if place.x > 2000.0 { 40.0 } else { 0.0 }), [20.0])
+  var summer = Summer(tundra, tundra.hatching)
+  expect summer.play(599, Controls {}, tundra) == []
+  expect summer.play(1, Controls {}, tundra) == [0]
+  expect calendar.date(summer.day()) == "June 11"
+}
+
+test "a curled caterpillar doesn't eat" {
+  tundra = with_leaves(bare_plain(), [5.0])
+  var summer = Summer(tundra, tundra.hatching)
+  expect summer.play(60, Controls { posture: :curled }, tundra) == []
+}
+
+test "the trail runs from where it woke to where it is, without gaps" {
+  tundra = bare_plain()
+  var summer = Summer(tundra, tundra.hatching)
+  _ = summer.play(900, crawl, tundra)
+  trail = summer.trail()
+  expect trail.size > 20 and trail[0] == middle and trail.last() == summer.caterpillar.place
+  for i in 1..trail.size { expect 0.0 <= trail[i].x - trail[i - 1].x < 26.0 }
+}
