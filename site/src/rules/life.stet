@@ -1,0 +1,89 @@
+// A whole life: seven summers, each of which begins where the last one ended.
+import json { Json }
+import ./calendar { Day, Depth, first_tick_of, thaw_day }
+import ./caterpillar { Controls }
+import ./summer { Summer }
+import ./tundra { Spot, Tundra }
+import ./vector { Vector }
+
+pub const summer_count = 7
+
+// What's remembered of a summer that's over. Its start isn't kept, since that's the end of the one
+// before.
+pub data Season { end: Spot, leaves: Size, trail: List<Vector> }
+pub Season is Json
+
+pub type Seasons = List<Season> where it.size <= summer_count
+
+// Between summers, `summer` is the one that's about to begin. After the seventh it's the moth's,
+// and its clock never runs.
+pub type Life {
+  pub readonly tundra: Frozen<Tundra>,
+  pub readonly seasons: Seasons,
+  pub readonly summer: Summer,
+}
+  claim @summer.thaw == thaw_day(@tundra.land.snow_depth(checkpoint(@tundra, @seasons).place))
+  claim @summer.tick >= first_tick_of(@summer.thaw)
+  claim if @summer.tick == first_tick_of(@summer.thaw) {
+    identical(@summer.caterpillar.spot(), checkpoint(@tundra, @seasons))
+      and @summer.leaf_count() == 0
+  }
+
+fn checkpoint(tundra: Tundra, seasons: [Season]) -> Spot {
+  seasons.last()?.end else tundra.hatching
+}
+
+// A life at the thaw that follows these summers.
+pub fn Life.new(take tundra: Tundra, take seasons: Seasons = []) -> Life {
+  summer = Summer(tundra, checkpoint(tundra, seasons))
+  Life { tundra: Frozen.of(tundra), seasons, summer }
+}
+
+pub fn Life.is_moth(self) -> Bool { @seasons.size == summer_count }
+
+pub fn Life.total_leaves(self) -> Int {
+  @seasons.sum(season => Int(season.leaves)) + @summer.leaf_count()
+}
+
+// Runs one tick, and returns the leaf that was eaten in it.
+pub fn Life.advance(edit self, controls: Controls) -> Int? {
+  claim @total_leaves() == old @total_leaves() + (if result is none { 0 } else { 1 })
+  claim identical(@seasons, old @seasons)
+
+  if @is_moth() { return none }
+  @summer.advance(controls, @tundra)
+}
+
+// Sleeps through to the next thaw, if the frost has come.
+pub fn Life.overwinter(edit self) {
+  spec is_due = old @summer.is_over() and not old @is_moth()
+  spec frozen_at = old @summer.caterpillar.place
+  claim if not is_due { identical(self, old self) }
+  claim if is_due {
+    @seasons.size == old @seasons.size + 1
+      and identical(@summer.caterpillar.place, frozen_at)
+      and @summer.day() == thaw_day(@tundra.land.snow_depth(frozen_at))
+      and @summer.eaten.is_empty()
+  }
+
+  // No winter loses a leaf or counts one again, and it never wakes under snow.
+  claim @total_leaves() == old @total_leaves()
+  claim if is_due {
+    not @tundra.land.is_snowy(@summer.caterpillar.place, @summer.tick)
+  }
+
+  if not @summer.is_over() or @is_moth() { return }
+  end = @summer.caterpillar.spot()
+  @seasons.push(Season { end, leaves: @summer.leaf_count(), trail: @summer.trail() })
+  @summer = Summer(@tundra, end)
+}
+
+// The snow that it would lie under if it froze just where it is.
+pub fn Life.snow_here(self) -> Depth { @tundra.land.snow_depth(@summer.caterpillar.place) }
+
+// The day on which a summer that's over had begun, where the first one's index is 0.
+pub fn Life.thaw_of(self, index: Size) -> Day {
+  require index <= @seasons.size
+
+  thaw_day(@tundra.land.snow_depth(checkpoint(@tundra, @seasons[..index]).place))
+}
