@@ -25,6 +25,10 @@ pub fn first_tick_of(day: Day) -> Tick { day * ticks_per_day }
 // How many centimeters have melted, everywhere, by this time.
 pub fn melted_by(tick: Tick) -> Int { tick * melt_per_day / ticks_per_day }
 
+// These two are for pictures, which change smoothly.
+pub fn days(tick: Tick) -> F64 { F64(tick) / F64(ticks_per_day) }
+pub fn melted_exactly(tick: Tick) -> F64 { days(tick) * F64(melt_per_day) }
+
 pub fn is_still_snowy(depth: Depth, tick: Tick) -> Bool { depth > melted_by(tick) }
 
 // The first day that begins with this much snow gone.

@@ -11,7 +11,7 @@ const wind = Vector { x: 0.8, y: 0.6 }
 pub data Land { heights: Field, snow: Field }
 
 pub fn Land.new(seed: u32) -> Land {
-  noise = perlin.Noise { grid_spacing: 1250.0, seed, octaves: 3, gain: 0.36 }
+  noise = perlin.Noise { grid_spacing: 1250.0, seed, octaves: 3, gain: 0.3 }
   ragged = perlin.Noise { grid_spacing: 330.0, seed: u64(seed) + 1, octaves: 3 }
   hills = Field(place => noise.sample(place.x, place.y))
   roughness = Field(place => ragged.sample(place.x, place.y))
@@ -28,7 +28,7 @@ fn remoteness(place: Vector) -> F64 {
 }
 
 fn height(place: Vector, hill: F64, roughness: F64) -> F64 {
-  inland = 68.0 + 115.0 * hill + 4.0 * roughness
+  inland = 68.0 + 115.0 * hill + 2.5 * roughness
   inland - 200.0 * ease(0.66, 1.0, remoteness(place))
 }
 

@@ -1,0 +1,46 @@
+// Which part of the map is on the screen.
+import ../rules/field { cell_size }
+import ../rules/vector { Vector }
+
+// The zoom is in pixels for each map unit, and the screen's size is in pixels.
+pub data Camera { center: Vector, zoom: F64, screen: Vector }
+
+// A rectangle of a field's corners, including those on its edges.
+pub data Patch { left: Int, top: Int, right: Int, bottom: Int }
+
+// The zoom at which about the same area of the map shows, on a phone or a monitor.
+pub fn usual_zoom(screen: Vector) -> F64 { max((screen.x * screen.y).sqrt() / 880.0, 0.1) }
+
+pub fn Camera.to_map(self, pixel: Vector) -> Vector { @center + (pixel - @screen / 2.0) / @zoom }
+pub fn Camera.top_left(self) -> Vector { @to_map(Vector {}) }
+pub fn Camera.extent(self) -> Vector { @screen / @zoom }
+
+pub fn Camera.sees(self, place: Vector, radius: F64) -> Bool {
+  (offset, half) = (place - @center, @extent() / 2.0)
+  offset.x.abs() < half.x + radius and offset.y.abs() < half.y + radius
+}
+
+// The corners on the screen, with a margin.
+pub fn Camera.patch(self) -> Patch {
+  (first, last) = (@top_left() / cell_size, @to_map(@screen) / cell_size)
+  Patch {
+    left: index(first.x) - 4,
+    top: index(first.y) - 4,
+    right: index(last.x) + 4,
+    bottom: index(last.y) + 4,
+  }
+}
+
+fn index(cells: F64) -> Int { cells.round().to_int_clamped(-2000, 2000) }
+
+test "a pixel maps to the place that's drawn there" {
+  camera = Camera {
+    center: Vector { x: 500.0, y: 300.0 },
+    zoom: 2.0,
+    screen: Vector { x: 800.0, y: 400.0 },
+  }
+
+  expect camera.to_map(Vector { x: 600.0, y: 0.0 }) == Vector { x: 600.0, y: 200.0 }
+  expect camera.sees(Vector { x: 705.0, y: 300.0 }, 10.0)
+  expect not camera.sees(Vector { x: 715.0, y: 300.0 }, 10.0)
+}

@@ -1,0 +1,40 @@
+// The tundra from above, in layers.
+import browser
+import ../rules/summer { Summer }
+import ../rules/tundra { Tundra }
+import ./camera { Camera }
+import ./ground { Turf }
+import ./light
+import ./brush { Pen, look_through, new_sheet }
+
+// What's made once for each island, and only for show.
+pub data Scenery { turf: Turf, light_sheet: Pen }
+
+pub fn Scenery.new(tundra: Tundra) -> Scenery {
+  Scenery { turf: Turf(tundra.land), light_sheet: new_sheet(light.sheet_size, light.sheet_size) }
+}
+
+pub data Scene {
+  camera: Camera,
+  scenery: read Scenery,
+  tundra: read Tundra,
+  summer: read Summer,
+  seconds: F64,
+}
+
+pub fn Scene.draw(self, pen: Pen) {
+  pen.save()
+  look_through(pen, @camera)
+  @draw_landscape(pen)
+  pen.restore()
+  light.draw_glare(pen, @camera.screen, @summer.tick)
+}
+
+fn Scene.draw_landscape(self, pen: Pen) {
+  (land, tick) = (@tundra.land, @summer.tick)
+  ground.draw_turf(pen, @camera, @scenery.turf, tick)
+  ground.draw_contours(pen, @camera, land)
+  ground.draw_water(pen, @camera, land, @seconds)
+  ground.draw_snow(pen, @camera, land, tick)
+  light.draw_relief(pen, @camera, @scenery.light_sheet, land, tick)
+}
