@@ -1,17 +1,25 @@
 // The tundra from above, in layers.
 import browser
 import ../rules/summer { Summer }
+import ../rules/sun
 import ../rules/tundra { Tundra }
+import ./boulders
 import ./camera { Camera }
+import ./flowers { Flower }
 import ./ground { Turf }
 import ./light
 import ./brush { Pen, look_through, new_sheet }
+import ./willows
 
 // What's made once for each island, and only for show.
-pub data Scenery { turf: Turf, light_sheet: Pen }
+pub data Scenery { turf: Turf, flowers: List<Flower>, light_sheet: Pen }
 
 pub fn Scenery.new(tundra: Tundra) -> Scenery {
-  Scenery { turf: Turf(tundra.land), light_sheet: new_sheet(light.sheet_size, light.sheet_size) }
+  Scenery {
+    turf: Turf(tundra.land),
+    flowers: flowers.sow(tundra),
+    light_sheet: new_sheet(light.sheet_size, light.sheet_size),
+  }
 }
 
 pub data Scene {
@@ -24,6 +32,8 @@ pub data Scene {
 
 pub fn Scene.draw(self, pen: Pen) {
   pen.save()
+  pen.line_cap = :round
+  pen.line_join = :round
   look_through(pen, @camera)
   @draw_landscape(pen)
   pen.restore()
@@ -35,6 +45,10 @@ fn Scene.draw_landscape(self, pen: Pen) {
   ground.draw_turf(pen, @camera, @scenery.turf, tick)
   ground.draw_contours(pen, @camera, land)
   ground.draw_water(pen, @camera, land, @seconds)
+  flowers.draw(pen, @camera, @scenery.flowers, tick, @seconds)
+  willows.draw_branches(pen, @camera, @tundra.willows)
+  willows.draw_leaves(pen, @camera, @tundra, @summer, @seconds)
   ground.draw_snow(pen, @camera, land, tick)
   light.draw_relief(pen, @camera, @scenery.light_sheet, land, tick)
+  boulders.draw(pen, @camera, @tundra.boulders, sun.bearing(tick))
 }

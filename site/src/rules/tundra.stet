@@ -7,7 +7,7 @@ import ./land { Land }
 import ./vector { Vector }
 import ./willow { Leaf, Willow }
 
-const willow_attempts = 420
+const willow_attempts = 1500
 const boulder_attempts = 260
 
 pub data Boulder { center: Vector, radius: F64 }
@@ -33,7 +33,7 @@ pub fn Tundra.new(seed: u32) -> Tundra {
   leaves = willows.flat_map(willow => willow.leaves)
   var tundra = Tundra { land, willows, leaves, boulders: [], hatching }
   for _ in 0..boulder_attempts {
-    boulder = Boulder { center: anywhere(edit rng), radius: 15.0 + 26.0 * rng.float().powi(2) }
+    boulder = Boulder { center: anywhere(edit rng), radius: 17.0 + 28.0 * rng.float().powi(2) }
     if tundra.has_room_for(boulder) { tundra.boulders.push(boulder) }
   }
 
@@ -57,7 +57,7 @@ fn plant_willows(land: Land, edit rng: Rng) -> List<Willow> {
   for _ in 0..willow_attempts {
     root = anywhere(edit rng)
     willow = Willow(root, land.snow_depth(root), edit rng)
-    is_crowded = willows.any(other => other.root.distance_to(root) < 300.0)
+    is_crowded = willows.any(other => other.root.distance_to(root) < 370.0)
     is_dry =
       is_inland(land, root, willow.reach) and willow.leaves.all(leaf => land.is_dry(leaf.place))
     if is_dry and not is_crowded { willows.push(willow) }

@@ -14,7 +14,7 @@ pub data Willow { root: Vector, reach: F64, branches: List<List<Vector>>, leaves
 
 // Snow shelters a willow in winter and waters it in summer, so the deepest drifts grow the biggest.
 pub fn Willow.new(root: Vector, snow: Depth, edit rng: Rng) -> Willow {
-  branch_count = 3 + snow / 45
+  branch_count = 4 + snow / 45
   leaves_per_branch = 2 + (snow + 20) / 40
   reach = F64(leaves_per_branch + 1) * leaf_spacing + stalk_length
   var willow = Willow { root, reach, branches: [], leaves: [] }
@@ -49,7 +49,7 @@ fn Willow.grow_branch(edit self, first_angle: F64, leaf_count: Int, bend: F64) {
 test "deep snow grows more leaves, and all of them are within the willow's reach" (seed: u32) {
   var rng = random.new(seed)
   (scrub, thicket) = (Willow(Vector {}, 0, edit rng), Willow(Vector {}, 140, edit rng))
-  expect scrub.leaves.size == 6 and thicket.leaves.size == 36
+  expect scrub.leaves.size == 8 and thicket.leaves.size == 42
   expect scrub.leaves.all(leaf => leaf.place.length() <= scrub.reach)
   expect thicket.leaves.all(leaf => leaf.place.length() <= thicket.reach)
 }
