@@ -1,26 +1,24 @@
-import browser
-import ./paint/camera { Camera, usual_zoom }
-import ./paint/scene { Scene, Scenery }
-import ./rules/life { Life }
-import ./rules/tundra { Tundra }
-import ./rules/vector { Vector }
+import ./game
+import ./input
+import ./stage { Stage }
 
-var life = Life(Tundra(7))
-
-fn draw(canvas: HTMLCanvasElement) {
-  pen = canvas.get_context("2d") else return
-  screen = Vector { x: 1280.0, y: 800.0 }
-  camera = Camera { center: @life.summer.caterpillar.place, zoom: usual_zoom(screen), screen }
-  scenery = Scenery(@life.tundra)
-  Scene { camera, scenery, tundra: @life.tundra, summer: @life.summer, seconds: 0.0 }.draw(pen)
+// A key that's let go in another window is never reported.
+task release_on_blur {
+  loop {
+    await Window.wait_for(["blur"])
+    input.release_all()
+  }
 }
 
 view Page() {
-  <canvas
-    width="1280"
-    height="800"
-    role="img"
-    aria-label="The tundra"
-    on.mount={draw(element)}
-  ></canvas>
+  <main
+    class="dark"
+    on.keydown={if game.phase == :playing { input.key_down(event) }}
+    on.keyup={input.key_up(event)}
+  >
+    <Stage/>
+    if game.phase == :title {
+      <button class="primary panel" autofocus on.click={game.start()}>"Hatch"</button>
+    }
+  </main>
 }

@@ -20,6 +20,15 @@ pub fn Camera.sees(self, place: Vector, radius: F64) -> Bool {
   offset.x.abs() < half.x + radius and offset.y.abs() < half.y + radius
 }
 
+pub fn Camera.eased_toward(self, wanted: Camera, seconds: F64) -> Camera {
+  (pan, zoom) = (1.0 - (-4.0 * seconds).exp(), 1.0 - (-1.8 * seconds).exp())
+  Camera {
+    center: @center.blend(wanted.center, pan),
+    zoom: @zoom * (wanted.zoom / @zoom).pow(zoom),
+    screen: wanted.screen,
+  }
+}
+
 // The corners on the screen, with a margin.
 pub fn Camera.patch(self) -> Patch {
   (first, last) = (@top_left() / cell_size, @to_map(@screen) / cell_size)

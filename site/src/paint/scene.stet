@@ -3,6 +3,7 @@ import browser
 import ../rules/summer { Summer }
 import ../rules/sun
 import ../rules/tundra { Tundra }
+import ../rules/vector { Vector }
 import ./boulders
 import ./camera { Camera }
 import ./flowers { Flower }
@@ -10,6 +11,7 @@ import ./ground { Turf }
 import ./light
 import ./brush { Pen, look_through, new_sheet }
 import ./willows
+import ./woolly { Woolly }
 
 // What's made once for each island, and only for show.
 pub data Scenery { turf: Turf, flowers: List<Flower>, light_sheet: Pen }
@@ -30,12 +32,13 @@ pub data Scene {
   seconds: F64,
 }
 
-pub fn Scene.draw(self, pen: Pen) {
+pub fn Scene.draw(self, pen: Pen, caterpillar: Woolly) {
   pen.save()
   pen.line_cap = :round
   pen.line_join = :round
   look_through(pen, @camera)
   @draw_landscape(pen)
+  caterpillar.draw(pen, Vector.toward(sun.bearing(@summer.tick)))
   pen.restore()
   light.draw_glare(pen, @camera.screen, @summer.tick)
 }

@@ -1,0 +1,77 @@
+// Turns keys, a mouse or a finger into the caterpillar's controls.
+import ./paint/camera { Camera }
+import ./rules/caterpillar { Controls, Steering }
+import ./rules/vector { Vector }
+
+// A press this near its head, in map units, turns the caterpillar without moving it.
+pub const turning_circle = 70.0
+
+type Move = forward | left | right | curl
+
+// These are physical keys, so the letters keep their shape on any keyboard.
+table move_for(code: Str) -> Move? {
+  "ArrowUp" or "KeyW"              => some(:forward)
+  "ArrowLeft" or "KeyA"            => some(:left)
+  "ArrowRight" or "KeyD"           => some(:right)
+  "ArrowDown" or "KeyS" or "Space" => some(:curl)
+  else                             => none
+}
+
+data Press { pointer_id: Int, pixel: Vector }
+
+var held_keys = Set<Text>()
+var press: Press? = none
+
+pub fn key_down(event: KeyEvent) {
+  if move_for(event.code) is none or event.ctrl or event.meta or event.alt { return }
+  event.prevent_default()
+  @held_keys.add(event.code)
+}
+
+pub fn key_up(event: KeyEvent) { @held_keys.swap_remove(event.code) }
+
+pub fn pointer_down(event: PointerEvent) {
+  if event.button == 0 {
+    @press = Press { pointer_id: event.id, pixel: Vector { x: event.x, y: event.y } }
+  }
+}
+
+pub fn pointer_move(event: PointerEvent) {
+  if @press?.pointer_id == event.id {
+    @press = Press { pointer_id: event.id, pixel: Vector { x: event.x, y: event.y } }
+  }
+}
+
+pub fn pointer_up(event: PointerEvent) {
+  if @press?.pointer_id == event.id { @press = none }
+}
+
+pub fn release_all() {
+  @held_keys = Set<Text>()
+  @press = none
+}
+
+fn is_held(move: Move) -> Bool { @held_keys.any(code => move_for(code) == some(move)) }
+
+pub fn controls(camera: Camera, head: Vector) -> Controls {
+  if is_held(:curl) { return Controls { posture: :curled } }
+  if @press is some(press) {
+    target = camera.to_map(press.pixel)
+    is_near = target.distance_to(head) < turning_circle
+    return Controls {
+      steering: :toward(target),
+      posture: if is_near { :resting } else { :crawling },
+    }
+  }
+
+  Controls {
+    steering: steering(is_held(:left), is_held(:right)),
+    posture: if is_held(:forward) { :crawling } else { :resting },
+  }
+}
+
+table steering(left: Bool, right: Bool) -> Steering {
+  true  | false => :left
+  false | true  => :right
+  _     | _     => :straight
+}

@@ -1,0 +1,66 @@
+// The canvas that fills the window, and the loop that moves and draws each frame.
+import browser
+import ./game
+import ./input
+import ./paint/brush { Pen }
+import ./paint/camera { Camera, usual_zoom }
+import ./paint/scene { Scene, Scenery }
+import ./paint/woolly { Woolly }
+import ./rules/vector { Vector }
+
+// A slow device gets a slower game rather than a jumpy one.
+const longest_frame_seconds = 0.25
+
+pub view Stage() {
+  <canvas
+    id="stage"
+    role="img"
+    aria-label="The tundra"
+    on.mount={await animate(element)}
+    on.pointerdown={input.pointer_down(event)}
+    on.pointermove={input.pointer_move(event)}
+    on.pointerup={input.pointer_up(event)}
+    on.pointercancel={input.pointer_up(event)}
+    on.contextmenu.prevent={}
+  ></canvas>
+}
+
+fn animate(canvas: HTMLCanvasElement) {
+  pen = canvas.get_context("2d", alpha: false) else return
+  scenery = Scenery(game.life.tundra)
+  var camera = wanted_camera(fit(pen))
+  var last_frame = await Window.next_frame()
+  loop {
+    now = await Window.next_frame()
+    seconds = min((now - last_frame) / 1000.0, longest_frame_seconds)
+    last_frame = now
+    game.pass_time(seconds, input.controls(camera, game.drawn_place))
+    camera = camera.eased_toward(wanted_camera(fit(pen)), seconds)
+    draw(pen, camera, scenery, now / 1000.0)
+  }
+}
+
+// Gives the canvas a pixel for each of the screen's, and returns its size on the page.
+fn fit(pen: Pen) -> Vector {
+  canvas = pen.canvas
+  size = Vector { x: F64(max(canvas.client_width, 1)), y: F64(max(canvas.client_height, 1)) }
+  sharpness = min(window.device_pixel_ratio, 2.0)
+  (width, height) = ((size.x * sharpness).to_int_clamped(1), (size.y * sharpness).to_int_clamped(1))
+  if canvas.width != width { canvas.width = width }
+  if canvas.height != height { canvas.height = height }
+  pen.set_transform(sharpness, 0, 0, sharpness, 0, 0)
+  size
+}
+
+fn wanted_camera(screen: Vector) -> Camera {
+  // It looks ahead of a rolling ball.
+  center = game.drawn_place + game.life.summer.caterpillar.rolling * 0.35
+  Camera { center, zoom: usual_zoom(screen), screen }
+}
+
+fn draw(pen: Pen, camera: Camera, scenery: Scenery, seconds: F64) {
+  summer = game.life.summer
+  size = woolly.size_after(game.life.total_leaves())
+  scene = Scene { camera, scenery, tundra: game.life.tundra, summer, seconds }
+  scene.draw(pen, Woolly { body: summer.caterpillar, place: game.drawn_place, size })
+}
