@@ -9,7 +9,7 @@ import ./warmth { Exposure, Percent, Posture, Warmth, crawl_speed }
 pub const segment_count = 11
 
 const waking_warmth = 3000
-const turn_per_tick = 0.062
+const turn_per_tick = 0.07
 const curl_per_tick = 0.09
 const gravity = 1900.0
 const rolling_friction = 38.0
@@ -118,7 +118,7 @@ fn Caterpillar.roll(edit self, tundra: Tundra) {
 
 // Each segment swings toward the one in front, which passes a bend down the body.
 fn Caterpillar.follow_head(edit self, moved: F64) {
-  follow = min(0.2 + moved / 14.0, 1.0)
+  follow = min(0.26 + moved / 18.0, 1.0)
   var ahead = @heading
   for edit angle in @spine {
     before = copy angle

@@ -21,8 +21,8 @@ fn Caterpillar.after(
   self
 }
 
-test "a step is 22 units a second when frozen, and 4 more for each degree" {
-  (heat, speed) = each((0, 22.0), (10_000, 62.0), (32_000, 150.0))
+test "a step is 20 units a second when frozen, and 5 more for each degree" {
+  (heat, speed) = each((0, 20.0), (10_000, 70.0), (32_000, 180.0))
   uphill = island(place => 0.2 * place.x, _ => 0.0)
   for tundra in [bare_plain(), uphill] {
     moved = facing_east(heat).after(1, crawl, tundra).place - middle
@@ -48,7 +48,7 @@ test "a turn bends the body, and then the tail follows" {
   expect turning.place == middle
   expect turning.spine[0] > 0.3 and turning.spine[segment_count - 1] < 0.01
   settled = turning.after(150, Controls {}, tundra)
-  expect settled.spine.all(angle => angle.is_near(0.62, 0.01))
+  expect settled.spine.all(angle => angle.is_near(0.7, 0.01))
 }
 
 test "it turns the short way toward a target, and stops when it faces it" {

@@ -9,7 +9,7 @@ import ./vector { Vector, ease }
 const ticks_per_circle = 3000.0
 
 // How far a ray toward the sun climbs for each unit that it goes along the ground.
-const ray_climb = 0.13
+const ray_climb = 0.15
 
 // The compass angle toward the sun.
 pub fn bearing(tick: Tick) -> F64 { tau * (F64(tick) / ticks_per_circle - 0.19) }

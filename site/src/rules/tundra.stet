@@ -4,6 +4,7 @@ import math { tau }
 import random { Rng }
 import ./field { map_size }
 import ./land { Land }
+import ./sun
 import ./vector { Vector }
 import ./willow { Leaf, Willow }
 
@@ -75,7 +76,8 @@ fn Tundra.has_room_for(self, boulder: Boulder) -> Bool {
     and @boulders.all(other => center.distance_to(other.center) > other.radius + room)
 }
 
-// The egg is laid just west of a willow that thaws early, near the middle of the island.
+// The egg is laid in the sun, just west of a willow that thaws early, near the middle of the
+// island.
 fn hatching_spot(land: Land, willows: [Willow]) -> Spot {
   spots = willows.map(willow => Spot {
     place: willow.root - Vector { x: willow.reach + 110.0 },
@@ -91,7 +93,8 @@ fn drawbacks(land: Land, place: Vector) -> Int {
   snow_ahead = land.snow_depth(place + Vector { x: 190.0 })
   from_middle = place.distance_to(map_size / 2.0).to_int_clamped(0, 10_000)
   wetness = if is_inland(land, place, 110.0) { 0 } else { 100_000 }
-  wetness + from_middle + 40 * (depth - 30).abs() + 80 * max(snow_ahead - depth, 0)
+  shade = if sun.over_hills(land, place, Vector { x: 1.0 }) < 1.0 { 5000 } else { 0 }
+  wetness + shade + from_middle + 40 * (depth - 30).abs() + 80 * max(snow_ahead - depth, 0)
 }
 
 // Where a body that moves between two places ends up, once boulders and shores have turned it

@@ -12,8 +12,8 @@ pub type Posture = resting | crawling | curled
 // What a body feels. Its sunshine is 100 when it lies broadside to the sun with nothing in the way.
 pub data Exposure { sunshine: Percent, posture: Posture, is_on_snow: Bool }
 
-const slowest_crawl = 22_000
-const speed_per_warmth = 4
+const slowest_crawl = 20_000
+const speed_per_warmth = 5
 
 // In thousandths of a map unit each second.
 pub fn crawl_speed(warmth: Warmth) -> Int {
@@ -35,18 +35,18 @@ pub fn degrees(warmth: Warmth) -> Int { (warmth + 500) / 1000 }
 // The warmth that a body would reach if nothing changed. Moving stirs the air in its fur, so it
 // has to lie still to get really warm.
 fn settling_point(exposure: Exposure) -> Warmth {
-  from_sun = exposure.sunshine * (if exposure.posture == :resting { 300 } else { 150 })
+  from_sun = exposure.sunshine * (if exposure.posture == :resting { 300 } else { 70 })
   if exposure.is_on_snow { from_sun / 2 } else { 2000 + from_sun }
 }
 
 // About how many ticks a body takes to lose most of its spare heat.
 table cooling_ticks(posture: Posture, is_on_snow: Bool) -> Int {
-  :curled | _     => 1500
-  _       | true  => 200
-  _       | false => 480
+  :curled | _     => 1800
+  _       | true  => 300
+  _       | false => 660
 }
 
-const warming_ticks = 90
+const warming_ticks = 70
 
 pub fn after_tick(warmth: Warmth, exposure: Exposure) -> Warmth {
   gap = settling_point(exposure) - warmth

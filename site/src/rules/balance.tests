@@ -1,0 +1,81 @@
+// A simple player lives whole lives here, to check that the game's choices really matter.
+import math
+import ./calendar { first_tick_of }
+import ./caterpillar { Controls }
+import ./field { columns, corner, rows }
+import ./life { Life }
+import ./sun
+import ./tundra { Tundra }
+import ./vector { Vector }
+
+type Wintering = on_a_ridge | in_a_drift
+
+data Player { basks: Bool, wintering: Wintering, is_basking: Bool = false, shelter: Vector? = none }
+
+fn Player.live_life(take self, seed: u32) -> Int {
+  var life = Life(Tundra(seed))
+  while not life.is_moth() {
+    @shelter = none
+    while not life.summer.is_over() {
+      controls = @decide(life)
+      for _ in 0..5 { _ = life.advance(controls) }
+    }
+
+    life.overwinter()
+  }
+
+  life.total_leaves()
+}
+
+fn Player.decide(edit self, life: Life) -> Controls {
+  (body, tick) = (life.summer.caterpillar, life.summer.tick)
+  is_sunny = sun.light(life.tundra, body.place, tick) > 0.9
+    and not life.tundra.land.is_snowy(body.place, tick)
+  @is_basking = @basks and is_sunny and body.warmth < (if @is_basking { 26_000 } else { 15_000 })
+  if @is_basking {
+    flank = Vector.toward(sun.bearing(tick) + math.pi / 2.0)
+    way = if flank.dot(Vector.toward(body.heading)) > 0.0 { flank } else { -flank }
+    return Controls { steering: :toward(body.place + way) }
+  }
+
+  if tick >= first_tick_of(62) and @shelter is none { @shelter = nearest_shelter(life, @wintering) }
+  target = @shelter else nearest_leaf(life) else return Controls {}
+  is_there = body.place.distance_to(target) < 10.0
+  Controls { steering: :toward(target), posture: if is_there { :resting } else { :crawling } }
+}
+
+fn nearest(life: Life, places: [Vector]) -> Vector? {
+  places.min_by(place => place.distance_to(life.summer.caterpillar.place).to_int_clamped())
+}
+
+fn nearest_leaf(life: Life) -> Vector? {
+  var places = List<Vector>()
+  for id, leaf in life.tundra.leaves {
+    is_buried = life.tundra.land.is_snowy(leaf.place, life.summer.tick)
+    if not is_buried and not life.summer.eaten.has(id) { places.push(leaf.place) }
+  }
+
+  nearest(life, places)
+}
+
+fn nearest_shelter(life: Life, wintering: Wintering) -> Vector? {
+  land = life.tundra.land
+  corners = List.filled_by(columns * rows, i => corner(i % columns, i / columns))
+  nearest(
+    life,
+    corners.filter(
+      place => land.is_dry(place) and match wintering {
+        :on_a_ridge => land.snow_depth(place) < 12
+        :in_a_drift => land.snow_depth(place) > 110
+      }
+    ),
+  )
+}
+
+test "basking pays, and so does freezing where the snow is thin" {
+  seed = u32(each(7, 1, 2))
+  wise = Player { basks: true, wintering: :on_a_ridge }.live_life(seed)
+  hasty = Player { basks: false, wintering: :on_a_ridge }.live_life(seed)
+  buried = Player { basks: true, wintering: :in_a_drift }.live_life(seed)
+  expect wise > hasty * 11 / 10 and wise > buried * 11 / 10
+}
