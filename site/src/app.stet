@@ -1,6 +1,7 @@
 import ./game
 import ./input
 import ./stage { Stage }
+import ./views/hud { Hud }
 
 // A key that's let go in another window is never reported.
 task release_on_blur {
@@ -17,8 +18,9 @@ view Page() {
     on.keyup={input.key_up(event)}
   >
     <Stage/>
+    if game.phase == :playing { <Hud/> }
     if game.phase == :title {
-      <button class="primary panel" autofocus on.click={game.start()}>"Hatch"</button>
+      <button class="primary hatch" autofocus on.click={game.start()}>"Hatch"</button>
     }
   </main>
 }

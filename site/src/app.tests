@@ -1,26 +1,75 @@
-import test_tabs { BrowserTab, TestColor, open_tab, role, wait }
+import test_tabs { TestColor, role, wait }
+import ./helpers { color_near_middle, degrees, hatch, hold, leaves, panel, snow_here, stage }
 
 with test_tabs
 
-fn hatch() -> BrowserTab {
-  tab = open_tab("/")
-  tab.resize(880, 880)
-  tab.set_frame_rate(5)
-  tab.click("Hatch")
-  tab
+fn is_dark(color: TestColor) -> Bool { color.r < 110 and color.g < 70 and color.b < 60 }
+
+test "the first summer begins on the day that the snow there allows" {
+  tab = hatch()
+  expect panel(tab, "Forecast") == ["Thaw June 15", "55 cm of snow"]
+  expect panel(tab, "Calendar") == ["June 15", "56 days to the frost"]
+  expect panel(tab, "Warmth") == ["3 °C", "Crawls at 19% speed"]
+  expect panel(tab, "Leaves") == ["0", "0 in all"]
+  wait(3500ms)
+  expect panel(tab, "Calendar") == ["June 18", "53 days to the frost"]
 }
 
-fn is_dark(color: TestColor) -> Bool { color.r < 90 and color.g < 60 and color.b < 60 }
+test "the caterpillar is drawn in the middle, and its tail swings round as it turns" {
+  tab = hatch()
 
-test "the caterpillar uncurls in the middle of the screen, and turns with the keys" {
+  // This is the plain brown segment behind its neck, 6 map units from the middle.
+  (west, east) = (-3.5, 3.5)
+  wait(2s)
+  expect is_dark(color_near_middle(tab, west, 0.0))
+    and not is_dark(color_near_middle(tab, 22.0, 0.0))
+  hold(tab, "left", 750ms)
+  wait(2s)
+  expect is_dark(color_near_middle(tab, east, 0.0))
+    and not is_dark(color_near_middle(tab, -22.0, 0.0))
+}
+
+test "turning broadside warms it faster than facing the sun" {
+  (broadside, end_on) = (hatch(), hatch())
+
+  // It hatches facing east, with the sun in the southeast.
+  hold(broadside, "left", 250ms)
+  hold(end_on, "right", 250ms)
+  wait(2s)
+  expect degrees(broadside) >= 18 and degrees(end_on) <= 10
+  expect end_on.is_visible("Turn side-on to the sun, along the dotted line.")
+}
+
+test "crawling into the willow ahead eats some of it" {
   tab = hatch()
   wait(2s)
-  stage = role(:img, "The tundra")
-  expect is_dark(tab.color_at(stage, 420.0, 442.0))
-    and not is_dark(tab.color_at(stage, 460.0, 442.0))
-  tab.key_down("left")
-  wait(800ms)
-  tab.key_up("left")
+  hold(tab, each("up", "w"), 3s)
+  expect leaves(tab) >= 3 and panel(tab, "Leaves")[1] == "{leaves(tab)} in all"
+}
+
+test "a press far away crawls there, and one close by only turns" {
+  tab = hatch()
+  start = snow_here(tab)
+  tab.point_at(role(:img, stage), 240.0, 225.0)
+  tab.pointer_down()
   wait(2s)
-  expect not is_dark(tab.color_at(stage, 420.0, 442.0))
+  expect snow_here(tab) == start
+  tab.point_at(role(:img, stage), 400.0, 220.0)
+  wait(4s)
+  expect leaves(tab) > 0
+  tab.pointer_up()
+  stopped_at = snow_here(tab)
+  wait(2s)
+  expect snow_here(tab) == stopped_at
+}
+
+test "the curl button curls it only while it's held" {
+  tab = hatch()
+  tab.point_at("Hold to curl", 10.0, 10.0)
+  tab.pointer_down()
+  wait(1s)
+  expect tab.attribute("Hold to curl", "aria-pressed") == "true"
+  tab.pointer_up()
+  wait(1s)
+  expect tab.attribute("Hold to curl", "aria-pressed") == "false"
 }

@@ -21,6 +21,7 @@ data Press { pointer_id: Int, pixel: Vector }
 
 var held_keys = Set<Text>()
 var press: Press? = none
+var is_curl_button_held = false
 
 pub fn key_down(event: KeyEvent) {
   if move_for(event.code) is none or event.ctrl or event.meta or event.alt { return }
@@ -46,7 +47,10 @@ pub fn pointer_up(event: PointerEvent) {
   if @press?.pointer_id == event.id { @press = none }
 }
 
+pub fn hold_curl_button(is_down: Bool) { @is_curl_button_held = is_down }
+
 pub fn release_all() {
+  @is_curl_button_held = false
   @held_keys = Set<Text>()
   @press = none
 }
@@ -54,7 +58,7 @@ pub fn release_all() {
 fn is_held(move: Move) -> Bool { @held_keys.any(code => move_for(code) == some(move)) }
 
 pub fn controls(camera: Camera, head: Vector) -> Controls {
-  if is_held(:curl) { return Controls { posture: :curled } }
+  if is_held(:curl) or @is_curl_button_held { return Controls { posture: :curled } }
   if @press is some(press) {
     target = camera.to_map(press.pixel)
     is_near = target.distance_to(head) < turning_circle

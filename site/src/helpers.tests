@@ -1,0 +1,41 @@
+// Steps and readings that the page tests share.
+import test_tabs { BrowserTab, TestColor, css, open_blank_tab, role, wait }
+
+pub const stage = "The tundra"
+
+// At this size, a map unit is half a pixel. Four frames a second keep the game at full speed.
+pub fn open_game() -> BrowserTab {
+  tab = open_blank_tab()
+  tab.resize(440, 440)
+  tab.set_frame_rate(4)
+  tab.visit("/")
+  tab
+}
+
+pub fn hatch() -> BrowserTab {
+  tab = open_game()
+  tab.click("Hatch")
+  tab
+}
+
+pub fn hold(tab: BrowserTab, key: Str, time: Duration) {
+  tab.key_down(key)
+  wait(time)
+  tab.key_up(key)
+}
+
+// The lines of one of the panels, below its heading.
+pub fn panel(tab: BrowserTab, name: Str) -> List<Text> { tab.texts(css("[aria-label={name}] p")) }
+
+pub fn first_number(text: Str) -> Int {
+  text.words().list().filter_map(word => word.to_int()).first() else panic("there's no number")
+}
+
+pub fn degrees(tab: BrowserTab) -> Int { first_number(panel(tab, "Warmth")[0]) }
+pub fn snow_here(tab: BrowserTab) -> Int { first_number(panel(tab, "Forecast")[1]) }
+pub fn leaves(tab: BrowserTab) -> Int { first_number(panel(tab, "Leaves")[0]) }
+
+// The color at this many pixels from the middle of the screen.
+pub fn color_near_middle(tab: BrowserTab, x: F64, y: F64) -> TestColor {
+  tab.color_at(role(:img, stage), 220.0 + x, 220.0 + y)
+}

@@ -1,0 +1,113 @@
+.hud {
+  position: absolute;
+  inset: 0;
+  display: grid;
+  grid-template:
+    "calendar . leaves" auto
+    ". . tools" 1fr
+    "curl . forecast" auto
+    "warmth advice forecast" auto
+    / 13rem minmax(0, 1fr) 13rem;
+  gap: 0.6rem 1rem;
+  padding: max(1rem, env(safe-area-inset-top)) 1rem max(1rem, env(safe-area-inset-bottom));
+  pointer-events: none;
+  user-select: none;
+  animation: fade-in 0.8s;
+}
+
+section { padding: 0.7rem 0.9rem }
+
+.calendar { grid-area: calendar }
+.leaves { grid-area: leaves; justify-self: end; align-self: start; min-width: 7rem }
+.warmth { grid-area: warmth }
+.forecast { grid-area: forecast; align-self: end }
+.advice { grid-area: advice; place-self: end center }
+
+.figure {
+  display: flex;
+  align-items: center;
+  gap: 0.4rem;
+  font: 1.6rem/1.25 var(--font-heading);
+  font-variant-numeric: lining-nums tabular-nums;
+  white-space: nowrap;
+}
+
+.forecast .figure { font-size: 1.25rem }
+.leaves .figure { color: #b5e87a }
+
+.detail {
+  color: var(--quiet);
+  font-size: 0.85rem;
+  font-variant-numeric: tabular-nums;
+}
+
+.urgent { outline: 2px solid var(--ice) }
+.urgent .detail { color: var(--ice); font-weight: 700 }
+
+.bar {
+  display: flex;
+  height: 0.45rem;
+  margin: 0.3rem 0;
+  overflow: hidden;
+  border-radius: 1rem;
+  background: #39435c;
+}
+
+.lost { background: repeating-linear-gradient(120deg, var(--ice) 0 2px, transparent 2px 5px) }
+.lived { background: var(--sun) }
+
+/* The whole scale is drawn, and the part that isn't reached is covered. */
+.warmth .bar { justify-content: end; background: linear-gradient(90deg, #7db8f0, #f6d66a 55%, #ff7a3c) }
+.cold { background: #39435c }
+
+.advice p {
+  padding: 0.55rem 1.1rem;
+  text-align: center;
+  text-wrap: balance;
+  animation: fade-in 0.4s;
+}
+
+.curl {
+  grid-area: curl;
+  place-self: end start;
+  display: flex;
+  align-items: center;
+  gap: 0.5rem;
+  width: auto;
+  padding: 0.7rem 0.9rem;
+  background: var(--night);
+  pointer-events: auto;
+  touch-action: none;
+}
+
+.curl[aria-pressed="true"] { background: var(--sun); color: #21160a }
+
+@media (prefers-reduced-motion: no-preference) {
+  .bump { animation: bump 0.25s }
+}
+
+@keyframes bump {
+  from { scale: 1.18 }
+}
+
+@media (width < 46rem), (height < 30rem) {
+  .hud { grid-template-columns: 9.2rem minmax(0, 1fr) 9.2rem; gap: 0.4rem; padding: 0.5rem }
+  section { padding: 0.45rem 0.6rem }
+  .figure { font-size: 1.2rem }
+  .forecast .figure { font-size: 1rem }
+  .detail { font-size: 0.75rem }
+  .advice { font-size: 0.85rem }
+  .curl { padding-block: 1rem }
+}
+
+@media (width < 36rem) {
+  .hud {
+    grid-template-rows: auto auto 1fr auto auto;
+    grid-template-areas:
+      "calendar . leaves"
+      ". . tools"
+      "advice advice advice"
+      "curl . forecast"
+      "warmth . forecast";
+  }
+}

@@ -1,0 +1,96 @@
+// The panels round the edge of the screen during a summer.
+import icons { Icon }
+import ../game
+import ../input
+import ../rules/advice
+import ../rules/calendar { date, days_until_frost, frost_day, thaw_day }
+import ../rules/life { summer_count }
+import ../rules/warmth
+
+pub view Hud() {
+  <div class="hud">
+    <Calendar/>
+    <Leaves/>
+    <Thermometer/>
+    <Forecast/>
+    <Advice/>
+    <CurlButton/>
+  </div>
+}
+
+view Calendar() {
+  live day = game.life.summer.day()
+  live thaw = game.life.summer.thaw
+  live days_left = days_until_frost(@day)
+
+  <section
+    class="panel calendar"
+    class.urgent={@days_left <= advice.warning_days}
+    aria-label="Calendar"
+  >
+    <h2>"Summer {game.life.seasons.size + 1} of {summer_count}"</h2>
+    <p class="figure">{date(@day)}</p>
+    <div class="bar" aria-hidden="true">
+      <span class="lost" style.width="{100 * @thaw / frost_day}%"></span>
+      <span class="lived" style.width="{100 * @day / frost_day - 100 * @thaw / frost_day}%"></span>
+    </div>
+    <p class="detail">"{@days_left.with_noun("day", "days")} to the frost"</p>
+  </section>
+}
+
+view Leaves() {
+  live count = game.life.summer.leaf_count()
+
+  <section class="panel leaves" aria-label="Leaves">
+    <h2>"Leaves"</h2>
+    <p class="figure bump" key={@count}><Icon name={icons.leaf}/>"{@count}"</p>
+    <p class="detail">"{game.life.total_leaves()} in all"</p>
+  </section>
+}
+
+view Thermometer() {
+  live heat = game.life.summer.caterpillar.warmth
+
+  <section class="panel warmth" aria-label="Warmth">
+    <h2>"Warmth"</h2>
+    <p class="figure">"{warmth.degrees(@heat)} °C"</p>
+    <div class="bar" aria-hidden="true">
+      <span class="cold" style.width="{100 - 100 * @heat / warmth.hottest}%"></span>
+    </div>
+    <p class="detail">"Crawls at {warmth.pace(@heat)}% speed"</p>
+  </section>
+}
+
+view Forecast() {
+  live snow = game.life.snow_here()
+
+  <section class="panel forecast" aria-label="Forecast">
+    <h2>"If you froze here"</h2>
+    <p class="figure">"Thaw {date(thaw_day(@snow))}"</p>
+    <p class="detail">"{@snow} cm of snow"</p>
+  </section>
+}
+
+view Advice() {
+  live tip = advice.for_life(game.life)
+
+  <div class="advice" role="status">
+    if @tip is some(tip) { <p class="panel" key={tip.name}>{tip.words}</p> }
+  </div>
+}
+
+view CurlButton() {
+  <button
+    class="plain panel curl"
+    tabindex="-1"
+    aria-pressed={game.life.summer.caterpillar.posture == :curled}
+    on.pointerdown={input.hold_curl_button(true)}
+    on.pointerup={input.hold_curl_button(false)}
+    on.pointercancel={input.hold_curl_button(false)}
+    on.pointerleave={input.hold_curl_button(false)}
+    on.contextmenu.prevent={}
+  >
+    <Icon name={icons.shell}/>
+    "Hold to curl"
+  </button>
+}
