@@ -1,5 +1,6 @@
 import test_tabs { TestColor, role, wait }
 import ./helpers { color_near_middle, degrees, hatch, hold, leaves, panel, snow_here, stage }
+import ./rules/tundra { Tundra }
 
 with test_tabs
 
@@ -72,4 +73,12 @@ test "the curl button curls it only while it's held" {
   tab.pointer_up()
   wait(1s)
   expect tab.attribute("Hold to curl", "aria-pressed") == "false"
+}
+
+test "the map marks where the caterpillar is" {
+  tab = hatch()
+  wait(500ms)
+  map = role(:img, "A map of the island, where deeper drifts are whiter")
+  mark = Tundra(7).hatching.place * (tab.bounding_box(map).width / 4200.0)
+  expect tab.color_at(map, mark.x, mark.y) == TestColor { r: 255, g: 106, b: 31, a: 255 }
 }

@@ -1,4 +1,5 @@
 // The state of the game, and what moves it from one phase to the next.
+import ./paint/guide { Bite }
 import ./rules/calendar { tick_seconds }
 import ./rules/caterpillar { Controls }
 import ./rules/life { Life }
@@ -11,6 +12,7 @@ pub type Phase = title | playing
 
 pub var life = Life(Tundra(first_seed))
 pub var phase = Phase.title
+pub var bites = List<Bite>()
 
 // Time that has passed but is less than a tick, and where the caterpillar was a tick ago.
 var spare_seconds = 0.0
@@ -31,6 +33,12 @@ fn play(seconds: F64, controls: Controls) {
   while @spare_seconds >= tick_seconds {
     @spare_seconds -= tick_seconds
     @last_place = @life.summer.caterpillar.place
-    _ = @life.advance(controls)
+    if @life.advance(controls) is some(id) { note_bite(id) }
   }
+}
+
+fn note_bite(leaf_id: Int) {
+  tick = @life.summer.tick
+  @bites.retain(bite => bite.is_fresh(tick))
+  @bites.push(Bite { place: @life.tundra.leaves[leaf_id].place, tick })
 }

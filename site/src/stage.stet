@@ -11,6 +11,9 @@ import ./rules/vector { Vector }
 // A slow device gets a slower game rather than a jumpy one.
 const longest_frame_seconds = 0.25
 
+// A canvas with more pixels than this is slow to paint.
+const most_pixels = 3_000_000.0
+
 pub view Stage() {
   <canvas
     id="stage"
@@ -40,11 +43,11 @@ fn animate(canvas: HTMLCanvasElement) {
   }
 }
 
-// Gives the canvas a pixel for each of the screen's, and returns its size on the page.
+// Matches the canvas to the screen's pixels, and returns its size on the page.
 fn fit(pen: Pen) -> Vector {
   canvas = pen.canvas
   size = Vector { x: F64(max(canvas.client_width, 1)), y: F64(max(canvas.client_height, 1)) }
-  sharpness = min(window.device_pixel_ratio, 2.0)
+  sharpness = min(window.device_pixel_ratio, (most_pixels / (size.x * size.y)).sqrt())
   (width, height) = ((size.x * sharpness).to_int_clamped(1), (size.y * sharpness).to_int_clamped(1))
   if canvas.width != width { canvas.width = width }
   if canvas.height != height { canvas.height = height }
@@ -61,6 +64,7 @@ fn wanted_camera(screen: Vector) -> Camera {
 fn draw(pen: Pen, camera: Camera, scenery: Scenery, seconds: F64) {
   summer = game.life.summer
   size = woolly.size_after(game.life.total_leaves())
-  scene = Scene { camera, scenery, tundra: game.life.tundra, summer, seconds }
-  scene.draw(pen, Woolly { body: summer.caterpillar, place: game.drawn_place, size })
+  scene = Scene { camera, scenery, life: game.life, seconds }
+  caterpillar = Woolly { body: summer.caterpillar, place: game.drawn_place, size }
+  scene.draw_summer(pen, caterpillar, game.bites, has_sundial: game.phase == :playing)
 }

@@ -27,6 +27,8 @@ pub fn scatter(key: Int) -> F64 { ((F64(key) * 12.9898).sin() * 43_758.5453).flo
 
 // After this, the pen draws in map units.
 pub fn look_through(pen: Pen, camera: Camera) {
+  pen.line_cap = :round
+  pen.line_join = :round
   pen.scale(camera.zoom, camera.zoom)
   pen.translate(-camera.top_left().x, -camera.top_left().y)
 }

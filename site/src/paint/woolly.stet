@@ -31,6 +31,8 @@ pub fn Woolly.draw(self, pen: Pen, toward_sun: Vector) {
   pen.restore()
 }
 
+pub fn Woolly.middle(self) -> Vector { @place + @segments()[segment_count / 2].place * @size }
+
 fn Woolly.heat(self) -> F64 { F64(@body.warmth) / F64(warmth.hottest) }
 
 // The head comes first, and all are measured from the caterpillar's place.

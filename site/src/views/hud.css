@@ -33,6 +33,7 @@ section { padding: 0.7rem 0.9rem }
 }
 
 .forecast .figure { font-size: 1.25rem }
+.forecast canvas { display: block; width: 100%; margin: 0.2rem 0 0.5rem; border-radius: 0.4rem }
 .leaves .figure { color: #b5e87a }
 
 .detail {

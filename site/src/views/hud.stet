@@ -1,7 +1,9 @@
 // The panels round the edge of the screen during a summer.
+import browser
 import icons { Icon }
 import ../game
 import ../input
+import ../paint/minimap
 import ../rules/advice
 import ../rules/calendar { date, days_until_frost, frost_day, thaw_day }
 import ../rules/life { summer_count }
@@ -65,10 +67,26 @@ view Forecast() {
   live snow = game.life.snow_here()
 
   <section class="panel forecast" aria-label="Forecast">
+    <canvas
+      width="364"
+      height="260"
+      role="img"
+      aria-label="A map of the island, where deeper drifts are whiter"
+      on.mount={await keep_map_drawn(element)}
+    ></canvas>
     <h2>"If you froze here"</h2>
     <p class="figure">"Thaw {date(thaw_day(@snow))}"</p>
     <p class="detail">"{@snow} cm of snow"</p>
   </section>
+}
+
+fn keep_map_drawn(canvas: HTMLCanvasElement) {
+  pen = canvas.get_context("2d") else return
+  drifts = minimap.paint_drifts(game.life.tundra.land)
+  loop {
+    minimap.draw(pen, drifts, game.life)
+    await sleep(200ms)
+  }
 }
 
 view Advice() {
