@@ -1,6 +1,7 @@
 import ./game
 import ./input
 import ./stage { Stage }
+import ./views/cards { WinterCard }
 import ./views/hud { Hud }
 
 // A key that's let go in another window is never reported.
@@ -19,8 +20,9 @@ view Page() {
   >
     <Stage/>
     if game.phase == :playing { <Hud/> }
+    if game.phase == :winter { <WinterCard/> }
     if game.phase == :title {
-      <button class="primary hatch" autofocus on.click={game.start()}>"Hatch"</button>
+      <button class="primary hatch" autofocus on.click={game.wake()}>"Hatch"</button>
     }
   </main>
 }

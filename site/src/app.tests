@@ -1,5 +1,8 @@
 import test_tabs { TestColor, role, wait }
-import ./helpers { color_near_middle, degrees, hatch, hold, leaves, panel, snow_here, stage }
+import ./helpers {
+  color_near_middle, degrees, figures, hatch, hold, leaves, panel, snow_here, stage,
+  wait_for_winter,
+}
 import ./rules/tundra { Tundra }
 
 with test_tabs
@@ -81,4 +84,21 @@ test "the map marks where the caterpillar is" {
   map = role(:img, "A map of the island, where deeper drifts are whiter")
   mark = Tundra(7).hatching.place * (tab.bounding_box(map).width / 4200.0)
   expect tab.color_at(map, mark.x, mark.y) == TestColor { r: 255, g: 106, b: 31, a: 255 }
+}
+
+test "the next summer begins where this one froze, on the date that was forecast" {
+  set_time_limit(180s)
+  tab = hatch()
+  wait(2s)
+  hold(tab, "up", 8s)
+  wait(1s)
+  (eaten, snow, forecast) = (leaves(tab), snow_here(tab), panel(tab, "Forecast"))
+  expect eaten > 0 and snow != 55
+  thaw = "June {1 + (snow + 3) / 4}"
+  wait_for_winter(tab)
+  expect figures(tab) == ["{eaten}", "{snow} cm", thaw]
+  tab.click("Wake on {thaw}")
+  expect tab.is_visible("Summer 2 of 7") and panel(tab, "Calendar")[0] == thaw
+  expect panel(tab, "Forecast") == forecast and forecast[0] == "Thaw {thaw}"
+  expect panel(tab, "Leaves") == ["0", "{eaten} in all"]
 }

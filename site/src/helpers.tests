@@ -1,5 +1,5 @@
 // Steps and readings that the page tests share.
-import test_tabs { BrowserTab, TestColor, css, open_blank_tab, role, wait }
+import test_tabs { BrowserTab, TestColor, becomes_true, css, open_blank_tab, role, wait }
 
 pub const stage = "The tundra"
 
@@ -38,4 +38,11 @@ pub fn leaves(tab: BrowserTab) -> Int { first_number(panel(tab, "Leaves")[0]) }
 // The color at this many pixels from the middle of the screen.
 pub fn color_near_middle(tab: BrowserTab, x: F64, y: F64) -> TestColor {
   tab.color_at(role(:img, stage), 220.0 + x, 220.0 + y)
+}
+
+// The figures on the card that's showing.
+pub fn figures(tab: BrowserTab) -> List<Text> { tab.texts(css(".sheet dd")) }
+
+pub fn wait_for_winter(tab: BrowserTab) {
+  expect becomes_true(80s, () => tab.count(css(".winter")) == 1)
 }

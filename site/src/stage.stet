@@ -2,11 +2,12 @@
 import browser
 import ./game
 import ./input
-import ./paint/brush { Pen }
+import ./paint/brush { Pen, hex }
 import ./paint/camera { Camera, usual_zoom }
 import ./paint/scene { Scene, Scenery }
+import ./paint/winter
 import ./paint/woolly { Woolly }
-import ./rules/vector { Vector }
+import ./rules/vector { Vector, ease }
 
 // A slow device gets a slower game rather than a jumpy one.
 const longest_frame_seconds = 0.25
@@ -62,9 +63,34 @@ fn wanted_camera(screen: Vector) -> Camera {
 }
 
 fn draw(pen: Pen, camera: Camera, scenery: Scenery, seconds: F64) {
-  summer = game.life.summer
+  if game.phase == :winter {
+    winter.draw(pen, camera.screen, game.life, game.phase_seconds, seconds)
+  } else {
+    Scene { camera, scenery, life: game.life, seconds }.draw_summer(
+      pen,
+      caterpillar(),
+      game.bites,
+      has_sundial: game.phase == :playing,
+    )
+  }
+
+  draw_whiteout(pen, camera.screen)
+}
+
+fn caterpillar() -> Woolly {
   size = woolly.size_after(game.life.total_leaves())
-  scene = Scene { camera, scenery, life: game.life, seconds }
-  caterpillar = Woolly { body: summer.caterpillar, place: game.drawn_place, size }
-  scene.draw_summer(pen, caterpillar, game.bites, has_sundial: game.phase == :playing)
+  Woolly { body: game.life.summer.caterpillar, place: game.drawn_place, size, frost: game.frost }
+}
+
+// A blizzard hides the change from summer to winter.
+fn draw_whiteout(pen: Pen, screen: Vector) {
+  opacity = if game.phase == :winter {
+    ease(0.9, 0.0, game.phase_seconds)
+  } else {
+    game.frost.powi(2)
+  }
+
+  if opacity == 0.0 { return }
+  pen.fill_style = hex(0xdce8f8).css(opacity: opacity)
+  pen.fill_rect(0, 0, screen.x, screen.y)
 }

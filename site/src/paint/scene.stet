@@ -12,6 +12,7 @@ import ./ground { Turf }
 import ./guide { Bite }
 import ./light
 import ./trails
+import ./weather
 import ./willows
 import ./woolly { Woolly }
 
@@ -47,6 +48,7 @@ pub fn Scene.draw_summer(
   guide.draw_crumbs(pen, bites, summer)
   pen.restore()
   light.draw_glare(pen, @camera.screen, summer.tick)
+  weather.draw_snowfall(pen, @camera.screen, weather.nearness_of_frost(summer.tick), @seconds)
 }
 
 fn Scene.draw_landscape(self, pen: Pen) {
@@ -56,6 +58,7 @@ fn Scene.draw_landscape(self, pen: Pen) {
   ground.draw_turf(pen, @camera, @scenery.turf, tick)
   ground.draw_contours(pen, @camera, land)
   ground.draw_water(pen, @camera, land, @seconds)
+  weather.draw_dusting(pen, @camera, land, tick)
   flowers.draw(pen, @camera, @scenery.flowers, tick, @seconds)
   willows.draw_branches(pen, @camera, tundra.willows)
   willows.draw_leaves(pen, @camera, tundra, @life.summer, @seconds)

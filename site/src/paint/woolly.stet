@@ -11,8 +11,8 @@ const hairs_per_segment = 22
 
 data Segment { place: Vector, angle: F64, radius: F64 }
 
-// The size is 1 for a hatchling, and frost runs from 0 to 1.
-pub data Woolly { body: read Caterpillar, place: Vector, size: F64, frost: F64 = 0.0 }
+// The size is 1 for a hatchling, and the frost, which also curls it up, runs from 0 to 1.
+pub data Woolly { body: Caterpillar, place: Vector, size: F64, frost: F64 = 0.0 }
 
 // It grows quickly at first, and never quite doubles.
 pub fn size_after(leaves: Int) -> F64 { 1.0 + 0.75 * F64(leaves) / (F64(leaves) + 350.0) }
@@ -37,7 +37,7 @@ fn Woolly.heat(self) -> F64 { F64(@body.warmth) / F64(warmth.hottest) }
 
 // The head comes first, and all are measured from the caterpillar's place.
 fn Woolly.segments(self) -> List<Segment> {
-  curl = ease(0.0, 1.0, @body.curl)
+  curl = ease(0.0, 1.0, max(@body.curl, 4.0 * @frost))
   var segments = List<Segment>(), place = Vector {}
   for i, angle in @body.spine {
     // A wave of bunching runs from the tail to the head as it crawls.

@@ -4,8 +4,8 @@
   display: grid;
   grid-template:
     "calendar . leaves" auto
-    ". . tools" 1fr
-    "curl . forecast" auto
+    ". . tools" auto
+    "curl . forecast" 1fr
     "warmth advice forecast" auto
     / 13rem minmax(0, 1fr) 13rem;
   gap: 0.6rem 1rem;

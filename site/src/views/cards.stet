@@ -1,0 +1,31 @@
+// The cards that are shown between summers.
+import ../game
+import ../rules/calendar { date, days_until_frost }
+import ../rules/life { summer_count }
+
+pub view WinterCard() {
+  live winter = game.life.seasons.size
+  live thaw = game.life.summer.thaw
+  live leaves = game.life.seasons.last()?.leaves else 0
+
+  <section class="sheet panel winter" aria-label="Winter">
+    <h2>"Winter {@winter} of {summer_count}"</h2>
+    <h1>{winter_title(game.life.snow_here())}</h1>
+    <dl>
+      <div><dt>"Leaves this summer"</dt><dd>"{@leaves}"</dd></div>
+      <div><dt>"Snow overhead"</dt><dd>"{game.life.snow_here()} cm"</dd></div>
+      <div><dt>"Thaw"</dt><dd>{date(@thaw)}</dd></div>
+    </dl>
+    <p>
+      "Your next summer will last {days_until_frost(@thaw)} days, of a possible {calendar.frost_day}."
+    </p>
+    <button class="primary" autofocus on.click={game.wake()}>"Wake on {date(@thaw)}"</button>
+  </section>
+}
+
+table winter_title(snow: Int) -> Str {
+  0..=11  => "Frozen on windswept ground"
+  12..=39 => "Frozen under a thin blanket"
+  40..=89 => "Frozen in a drift"
+  else    => "Buried in a deep drift"
+}
