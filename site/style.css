@@ -49,4 +49,3 @@ h2 {
   from { opacity: 0 }
 }
 
-.hatch { position: absolute }

@@ -1,28 +1,52 @@
+import widgets/dialog
+import widgets/shortcuts { Command }
 import ./game
 import ./input
 import ./stage { Stage }
-import ./views/cards { WinterCard }
+import ./views/cards { TitleCard, WinterCard }
 import ./views/hud { Hud }
+import ./views/pause { PauseDialog }
 
-// A key that's let go in another window is never reported.
-task release_on_blur {
+type Shortcut = pause
+
+const commands: List<Command<Shortcut>> = [
+  Command { id: Shortcut.pause, label: "Pause", keys: "p" },
+  Command { id: Shortcut.pause, label: "Pause", keys: "escape" },
+]
+
+var listener = shortcuts.Listener()
+
+// A summer is too short to spend in another window.
+task pause_when_left {
   loop {
-    await Window.wait_for(["blur"])
-    input.release_all()
+    await Window.wait_for(["blur", "visibilitychange"])
+    game.pause()
+  }
+}
+
+fn press_key(event: KeyEvent) {
+  if game.phase != :playing {
+    // Space may still be down from a last roll, and mustn't press the winter's button.
+    if event.repeat and event.key == " " { event.prevent_default() }
+    return
+  }
+
+  match @listener.press(event, commands) {
+    some(:pause) => game.pause()
+    none => input.key_down(event)
   }
 }
 
 view Page() {
-  <main
-    class="dark"
-    on.keydown={if game.phase == :playing { input.key_down(event) }}
-    on.keyup={input.key_up(event)}
-  >
-    <Stage/>
-    if game.phase == :playing { <Hud/> }
-    if game.phase == :winter { <WinterCard/> }
-    if game.phase == :title {
-      <button class="primary hatch" autofocus on.click={game.wake()}>"Hatch"</button>
+  <main class="dark" on.keydown={press_key(event)} on.keyup={input.key_up(event)}>
+    <Stage key={game.seed}/>
+    if game.phase is :playing | :paused { <Hud/> }
+    match game.phase {
+      :title => <TitleCard/>
+      :paused => <PauseDialog/>
+      :winter => <WinterCard/>
+      :playing | :freezing => {}
     }
+    <dialog.ConfirmDialog/>
   </main>
 }

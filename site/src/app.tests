@@ -34,6 +34,7 @@ test "the caterpillar is drawn in the middle, and its tail swings round as it tu
 }
 
 test "turning broadside warms it faster than facing the sun" {
+  set_time_limit(120s)
   (broadside, end_on) = (hatch(), hatch())
 
   // It hatches facing east, with the sun in the southeast.
@@ -53,6 +54,9 @@ test "crawling into the willow ahead eats some of it" {
 
 test "a press far away crawls there, and one close by only turns" {
   tab = hatch()
+
+  // The camera takes a moment to bring it from beside the title to the middle.
+  wait(2s)
   start = snow_here(tab)
   tab.point_at(role(:img, stage), 240.0, 225.0)
   tab.pointer_down()

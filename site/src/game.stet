@@ -1,4 +1,7 @@
 // The state of the game, and what moves it from one phase to the next.
+import widgets/dialog
+import ./checkpoint { Checkpoint }
+import ./input
 import ./paint/guide { Bite }
 import ./rules/calendar { tick_seconds }
 import ./rules/caterpillar { Controls }
@@ -6,12 +9,12 @@ import ./rules/life { Life }
 import ./rules/tundra { Tundra }
 import ./rules/vector { Vector }
 
-const first_seed = 7
 const freezing_seconds = 3.0
 
-pub type Phase = title | playing | freezing | winter
+pub type Phase = title | playing | paused | freezing | winter
 
-pub var life = Life(Tundra(first_seed))
+pub var seed = checkpoint.load().seed
+pub var life = Life(Tundra(@seed), seasons: checkpoint.load().seasons)
 pub var phase = Phase.title
 pub var phase_seconds = 0.0
 pub var bites = List<Bite>()
@@ -27,14 +30,50 @@ live place = @life.summer.caterpillar.place
 // From 0 to 1, as the frost takes hold at the end of a summer.
 pub live frost = if @phase == :freezing { min(@phase_seconds / freezing_seconds, 1.0) } else { 0.0 }
 
+// Keys and presses that were held in the last phase may never be reported as let go.
 fn enter(phase: Phase) {
+  input.release_all()
   @phase = phase
   @phase_seconds = 0.0
 }
 
+pub fn begin() {
+  if @life.seasons.is_empty() { wake() } else { enter(:winter) }
+}
+
 pub fn wake() {
   @bites.clear()
+  @last_place = none
   enter(:playing)
+}
+
+pub fn pause() {
+  if @phase == :playing { enter(:paused) }
+}
+
+pub fn resume() {
+  if @phase == :paused { enter(:playing) }
+}
+
+pub action ask_to_start_over() {
+  skip if running
+
+  detail = "This caterpillar and its trails will be lost."
+  if await dialog.confirm(
+    "Start over?",
+    detail: detail,
+    accept: "Hatch again",
+    is_destructive: true,
+  ) {
+    start_life(@seed)
+  }
+}
+
+fn start_life(seed: u32) {
+  @seed = seed
+  @life = Life(Tundra(seed))
+  checkpoint.save(Checkpoint { seed })
+  wake()
 }
 
 pub fn pass_time(seconds: F64, controls: Controls) {
@@ -54,7 +93,15 @@ fn play(seconds: F64, controls: Controls) {
     if @life.advance(controls) is some(id) { note_bite(id) }
   }
 
-  if @life.summer.is_over() { enter(:freezing) }
+  if @life.summer.is_over() { freeze() }
+}
+
+// The checkpoint is saved at once, though the picture of this summer stays for a moment.
+fn freeze() {
+  var next_year = copy @life
+  next_year.overwinter()
+  checkpoint.save(Checkpoint { seed: @seed, seasons: next_year.seasons })
+  enter(:freezing)
 }
 
 fn begin_winter() {

@@ -1,5 +1,8 @@
 // Steps and readings that the page tests share.
+import json
 import test_tabs { BrowserTab, TestColor, becomes_true, css, open_blank_tab, role, wait }
+import ./checkpoint { Checkpoint }
+import ./rules/life { Seasons }
 
 pub const stage = "The tundra"
 
@@ -45,4 +48,12 @@ pub fn figures(tab: BrowserTab) -> List<Text> { tab.texts(css(".sheet dd")) }
 
 pub fn wait_for_winter(tab: BrowserTab) {
   expect becomes_true(80s, () => tab.count(css(".winter")) == 1)
+}
+
+// Opens the page as someone who has lived these summers on the first island.
+pub fn open_saved(seasons: Seasons) -> BrowserTab {
+  tab = open_game()
+  tab.store(:local, "checkpoint", json.encode(Checkpoint { seasons }))
+  tab.reload()
+  tab
 }

@@ -57,9 +57,16 @@ fn fit(pen: Pen) -> Vector {
 }
 
 fn wanted_camera(screen: Vector) -> Camera {
-  // It looks ahead of a rolling ball.
-  center = game.drawn_place + game.life.summer.caterpillar.rolling * 0.35
-  Camera { center, zoom: usual_zoom(screen), screen }
+  close_up = Camera { center: game.drawn_place, zoom: usual_zoom(screen), screen }
+  match game.phase {
+    :title => Camera { ..close_up, zoom: 1.35 * close_up.zoom }.beside_card()
+    // It looks ahead of a rolling ball.
+    :playing | :paused => Camera {
+      ..close_up,
+      center: close_up.center + game.life.summer.caterpillar.rolling * 0.35,
+    }
+    :freezing | :winter => Camera { ..close_up, zoom: 1.8 * close_up.zoom }
+  }
 }
 
 fn draw(pen: Pen, camera: Camera, scenery: Scenery, seconds: F64) {

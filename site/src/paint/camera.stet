@@ -20,6 +20,17 @@ pub fn Camera.sees(self, place: Vector, radius: F64) -> Bool {
   offset.x.abs() < half.x + radius and offset.y.abs() < half.y + radius
 }
 
+// Moves the subject into the part of the screen that a tall card leaves clear.
+pub fn Camera.beside_card(self) -> Camera {
+  shift = if @screen.x > 1.2 * @screen.y {
+    Vector { x: -0.2 * @screen.x }
+  } else {
+    Vector { y: 0.33 * @screen.y }
+  }
+
+  Camera { ..self, center: @center + shift / @zoom }
+}
+
 pub fn Camera.eased_toward(self, wanted: Camera, seconds: F64) -> Camera {
   (pan, zoom) = (1.0 - (-4.0 * seconds).exp(), 1.0 - (-1.8 * seconds).exp())
   Camera {

@@ -101,12 +101,12 @@ fn Slice.place_at(self, x: F64) -> Vector {
 fn Slice.ground_y(self, x: F64) -> F64 {
   heights = @life.tundra.land.heights
   rise = max(heights.at(@place_at(x)), 0.0) - heights.at(@life.summer.caterpillar.place)
-  @screen.y * (0.84 - 0.0016 * rise)
+  @screen.y * (0.82 - 0.0019 * rise)
 }
 
 fn Slice.surface_y(self, x: F64) -> F64 {
   depth = max(@life.tundra.land.snow.at(@place_at(x)), 0.0)
-  @ground_y(x) - @screen.y * 0.0017 * depth * @fallen
+  @ground_y(x) - @screen.y * 0.0014 * depth * @fallen
 }
 
 fn Slice.draw_layers(self, pen: Pen) {
@@ -134,7 +134,7 @@ fn Slice.draw_layers(self, pen: Pen) {
 
 fn Slice.draw_sleeper(self, pen: Pen) {
   size = woolly.size_after(@life.total_leaves()) * min(@screen.y / 800.0, 1.0)
-  place = Vector { x: @screen.x / 2.0, y: @ground_y(@screen.x / 2.0) - 15.0 * size }
+  place = Vector { x: @screen.x / 2.0, y: @ground_y(@screen.x / 2.0) - 19.0 * size }
   glow(pen, place, 75.0 * size, hex(0xffb066), 0.6)
   Woolly { body: @life.summer.caterpillar, place, size, frost: 0.3 }.draw(pen, Vector { y: -1.0 })
 }

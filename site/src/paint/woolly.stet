@@ -58,9 +58,9 @@ fn Woolly.segments(self) -> List<Segment> {
 
 // Where a segment lies in the ball, which spins as it rolls.
 fn Woolly.coiled(self, index: Int) -> Segment {
-  angle = @body.heading + 0.05 * @body.distance - 0.56 * F64(index)
+  angle = @body.heading + 0.05 * @body.distance - 0.52 * F64(index)
   Segment {
-    place: Vector.toward(angle) * (7.0 + 0.45 * F64(index)),
+    place: Vector.toward(angle) * (9.5 + 0.6 * F64(index)),
     angle: angle + pi / 2.0,
     radius: 0.0,
   }

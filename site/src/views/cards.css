@@ -33,7 +33,23 @@ dd { margin: 0; font: 1.5rem var(--font-heading); white-space: nowrap }
 
 button { min-height: 2.75rem; font-size: 1rem }
 
+.title { top: auto; bottom: 1rem; background: rgb(16 24 46 / 0.9) }
+.title h1 { margin: 0; font-size: clamp(1.7rem, 7vw, 2.6rem) }
+
+/* On a wide screen, this card stands beside the scene. */
+@media (aspect-ratio > 1.2) {
+  .title {
+    top: 50%;
+    bottom: auto;
+    left: 4vw;
+    translate: 0 -50%;
+    width: min(30rem, 52%);
+    gap: 1rem;
+  }
+}
+
 @media (height < 36rem) and (width > 36rem) {
-  .sheet { top: 1rem; left: 1rem; translate: none; width: min(22rem, 42%); gap: 0.5rem; padding: 0.9rem; font-size: 0.85rem }
-  h1, dd { font-size: 1.2rem }
+  .sheet { gap: 0.5rem; padding: 0.9rem; font-size: 0.8rem }
+  .winter { top: 1rem; left: 1rem; translate: none; width: min(22rem, 42%) }
+  h1, .title h1, dd { font-size: 1.2rem }
 }

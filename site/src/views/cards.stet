@@ -1,7 +1,26 @@
-// The cards that are shown between summers.
+// The cards that are shown before and between summers.
 import ../game
 import ../rules/calendar { date, days_until_frost }
 import ../rules/life { summer_count }
+import ./help { Help }
+
+pub view TitleCard() {
+  live winter = game.life.seasons.size
+
+  <section class="sheet panel title" aria-label="Title">
+    <h1>"Seven Short Summers"</h1>
+    <p>
+      "You're an Arctic woolly bear caterpillar. You have seven summers to eat enough for a fine pair of wings, and you'll spend every winter frozen solid."
+    </p>
+    <Help/>
+    <button class="primary" autofocus on.click={game.begin()}>
+      if @winter == 0 { "Hatch" } else { "Continue from winter {@winter}" }
+    </button>
+    if @winter > 0 {
+      <button class="ghost" on.click={game.ask_to_start_over()}>"Start over"</button>
+    }
+  </section>
+}
 
 pub view WinterCard() {
   live winter = game.life.seasons.size

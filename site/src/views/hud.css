@@ -23,6 +23,9 @@ section { padding: 0.7rem 0.9rem }
 .forecast { grid-area: forecast; align-self: end }
 .advice { grid-area: advice; place-self: end center }
 
+.tools { grid-area: tools; display: flex; gap: 0.4rem; justify-content: end }
+.tools button { width: 2.75rem; height: 2.75rem; border: 0; pointer-events: auto }
+
 .figure {
   display: flex;
   align-items: center;

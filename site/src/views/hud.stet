@@ -17,6 +17,11 @@ pub view Hud() {
     <Forecast/>
     <Advice/>
     <CurlButton/>
+    <div class="tools">
+      <button class="icon panel" aria-label="Pause" title="Pause (P)" on.click={game.pause()}>
+        <Icon name={icons.pause}/>
+      </button>
+    </div>
   </div>
 }
 

@@ -1,0 +1,15 @@
+// What the browser remembers between visits.
+import json { Json }
+import storage
+import ./rules/life { Seasons }
+
+const first_seed = 7
+
+// The seed gives the island, and the last season says where the caterpillar lies frozen.
+pub data Checkpoint { seed: u32 = first_seed, seasons: Seasons = [] }
+pub Checkpoint is Json
+
+live saved = storage.slot("checkpoint", Checkpoint {})
+
+pub fn load() -> Checkpoint { @saved.value }
+pub fn save(checkpoint: Checkpoint) { @saved.set(checkpoint) }

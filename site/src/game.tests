@@ -1,0 +1,76 @@
+// Pausing, saving and starting over.
+import test_tabs { role, wait }
+import ./helpers { figures, hatch, hold, leaves, open_game, open_saved, panel, snow_here }
+import ./rules/life { Season }
+
+with test_tabs
+
+// This is where the first caterpillar hatches, under 55 cm of snow.
+fn first_summer() -> Season { Season { end: Tundra(7).hatching, leaves: 31, trail: [] } }
+
+test "the calendar stands still while the game is paused" {
+  set_time_limit(120s)
+  tab = hatch()
+  match each("button", "p", "escape", "hide") {
+    "button" => tab.click("Pause")
+    "hide" => {
+      tab.hide()
+      tab.show()
+    }
+    key => tab.press(key)
+  }
+
+  wait(3s)
+  expect tab.is_visible(role(:dialog, "Paused")) and panel(tab, "Calendar")[0] == "June 15"
+  tab.click("Resume")
+  wait(2500ms)
+  expect panel(tab, "Calendar")[0] == "June 17"
+}
+
+test "a key that's let go during a pause doesn't stick, and the keys work afterward" {
+  tab = hatch()
+  tab.key_down("up")
+  tab.press("p")
+  tab.key_up("up")
+  tab.press("escape")
+  wait(3s)
+  expect snow_here(tab) == 55 and leaves(tab) == 0
+  hold(tab, "up", 3s)
+  expect leaves(tab) > 0
+}
+
+test "a reload in the middle of a summer goes back to the checkpoint" {
+  tab = open_saved([first_summer()])
+  tab.click("Continue from winter 1")
+  expect figures(tab) == ["31", "55 cm", "June 15"]
+  expect tab.is_visible("Your next summer will last 56 days, of a possible 70.")
+  tab.click("Wake on June 15")
+  wait(2s)
+  hold(tab, "up", 3s)
+  expect panel(tab, "Leaves")[1] == "{31 + leaves(tab)} in all" and leaves(tab) > 0
+  tab.reload()
+  tab.click("Continue from winter 1")
+  tab.click("Wake on June 15")
+  expect panel(tab, "Leaves") == ["0", "31 in all"]
+}
+
+test "starting over asks first" {
+  tab = open_saved([first_summer()])
+  tab.click("Start over")
+  tab.click("Cancel")
+  tab.reload()
+  expect tab.is_visible("Continue from winter 1")
+  tab.click("Start over")
+  tab.click("Hatch again")
+  expect tab.is_visible("Summer 1 of 7") and panel(tab, "Leaves") == ["0", "0 in all"]
+  tab.reload()
+  expect tab.is_visible("Hatch")
+}
+
+test "a checkpoint that can't be read gives a new life" {
+  tab = open_game()
+  tab.store(:local, "checkpoint", `{"seed": -1, "seasons": 3}`)
+  tab.reload()
+  tab.click("Hatch")
+  expect panel(tab, "Calendar")[0] == "June 15"
+}

@@ -1,0 +1,19 @@
+ul {
+  display: grid;
+  gap: 0.65rem;
+  margin: 0;
+  padding: 0;
+  color: var(--quiet);
+  text-align: start;
+}
+
+li { display: grid; grid-template-columns: 1.3rem 1fr; gap: 0.7rem; margin: 0 }
+li > :global(svg) { width: 1.3rem; height: 1.3rem; color: var(--sun) }
+strong, kbd { color: var(--paper) }
+
+.with-touch { display: none }
+
+@media (pointer: coarse) {
+  .with-touch { display: inline }
+  .with-keys { display: none }
+}

@@ -1,0 +1,47 @@
+// How to play, for the title card and the pause dialog.
+import icons { Icon }
+
+pub view Help() {
+  <ul>
+    <li>
+      <Icon name={icons.leaf}/>
+      <span>
+        <strong>"Eat willow. "</strong>
+        <span class="with-keys">
+          <kbd>"↑"</kbd>
+          " crawls and "
+          <kbd>"←"</kbd>" "
+          <kbd>"→"</kbd>
+          " steer, or hold the mouse where you want to go."
+        </span>
+        <span class="with-touch">
+          "Hold a finger where you want to go, or close by to turn on the spot."
+        </span>
+      </span>
+    </li>
+    <li>
+      <Icon name={icons.sun}/>
+      <span>
+        <strong>"Bask. "</strong>
+        "Lie still, side-on to the sun. The warmer you are, the faster you crawl."
+      </span>
+    </li>
+    <li>
+      <Icon name={icons.shell}/>
+      <span>
+        <strong>"Roll. "</strong>
+        "Hold "
+        <kbd class="with-keys">"Space"</kbd>
+        <span class="with-touch">"the curl button"</span>
+        " to curl up and tumble downhill."
+      </span>
+    </li>
+    <li>
+      <Icon name={icons.snowflake}/>
+      <span>
+        <strong>"Choose where to freeze. "</strong>
+        "The best willows grow in hollows, but deep drifts thaw late. Ridges thaw first."
+      </span>
+    </li>
+  </ul>
+}

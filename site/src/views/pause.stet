@@ -1,0 +1,16 @@
+import widgets/dialog
+import ../game
+import ./help { Help }
+
+pub view PauseDialog() {
+  <dialog.Dialog aria-label="Paused" on.close={game.resume()}>
+    <div class="stack">
+      <h1>"Paused"</h1>
+      <Help/>
+      <div class="row">
+        <button class="primary" autofocus on.click={game.resume()}>"Resume"</button>
+        <button class="ghost" on.click={game.ask_to_start_over()}>"Start over"</button>
+      </div>
+    </div>
+  </dialog.Dialog>
+}
