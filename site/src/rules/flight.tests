@@ -1,0 +1,36 @@
+import ./tundra { Spot }
+
+// A straight trail of 51 footprints, 20 units apart.
+fn season(start: Vector, direction: Vector) -> Season {
+  trail = List.filled_by(51, i => start + direction * (20.0 * F64(i)))
+  Season { end: Spot { place: trail[50], heading: 0.0 }, leaves: 0, trail }
+}
+
+const corner = Vector { x: 1000.0 }
+
+fn east_then_south() -> Flight {
+  Flight([season(Vector {}, Vector { x: 1.0 }), season(corner, Vector { y: 1.0 })])
+}
+
+fn is_at(flight: Flight, seconds: F64, x: F64, y: F64) -> Bool {
+  flight.place(seconds) is some(place) and place.distance_to(Vector { x, y }) < 1e-6
+}
+
+test "it flies from the last winter's spot back to where it hatched" {
+  flight = east_then_south()
+  expect is_at(flight, 0.0, 1000.0, 1000.0) and is_at(flight, 3.0, 1000.0, 1000.0)
+  expect is_at(flight, 5.0, 1000.0, 600.0) and flight.flown(5.0).last()?.summer == 1
+  expect is_at(flight, 11.0, 420.0, 0.0) and flight.flown(11.0).last()?.summer == 0
+  expect is_at(flight, flight.seconds(), 0.0, 0.0) and flight.flown(flight.seconds()).size == 102
+}
+
+test "it passes close over every footprint" {
+  flight = east_then_south()
+  places = List.filled_by(800, frame => F64(frame) / 60.0).filter_map(time => flight.place(time))
+  expect flight.route.all(point => places.any(place => place.distance_to(point.place) < 25.0))
+}
+
+test "a long life still takes 45 seconds, and one with no trail doesn't fail" {
+  expect Flight(List.filled(30, season(corner, Vector {}))).seconds().is_near(45.0, 1e-9)
+  expect Flight([]).place(4.0) is none and Flight([]).flown(4.0).is_empty()
+}
