@@ -49,3 +49,50 @@ h2 {
   from { opacity: 0 }
 }
 
+
+dialog { background: #131c35; color: var(--paper) }
+dialog h1 { font-weight: 400 }
+
+/* A sheet is a card that stands in front of the scene. */
+.sheet {
+  position: absolute;
+  top: max(1rem, 5vh);
+  left: 50%;
+  translate: -50% 0;
+  display: flex;
+  flex-direction: column;
+  gap: 0.9rem;
+  width: min(30rem, 100% - 1.5rem);
+  max-height: calc(100% - 2rem);
+  padding: 1.4rem clamp(1rem, 4vw, 1.6rem);
+  overflow-y: auto;
+  outline: none;
+  background: rgb(16 24 46 / 0.92);
+  text-align: center;
+  animation: fade-in 0.9s;
+}
+
+.sheet h1 { margin: 0; font: 400 clamp(1.4rem, 5vw, 1.9rem) / 1.15 var(--font-heading) }
+.sheet h2 { margin-bottom: -0.6rem }
+.sheet > p { color: var(--quiet); text-wrap: balance }
+.sheet button { min-height: 2.75rem; font-size: 1rem }
+.sheet dl { display: flex; justify-content: space-around; gap: 0.8rem; margin: 0 }
+.sheet dl div { display: grid; align-content: space-between }
+.sheet dt { color: var(--quiet); font-size: 0.78rem }
+.sheet dd { margin: 0; font: 1.5rem var(--font-heading); white-space: nowrap }
+.title h1 { font-size: clamp(1.7rem, 7vw, 2.6rem) }
+
+/* The camera in paint/camera.stet keeps its subject clear of a sheet that stands beside it. */
+.beside { top: auto; bottom: 0.75rem }
+
+@media (aspect-ratio > 1.2) {
+  .beside { top: 50%; bottom: auto; left: 3vw; translate: 0 -50%; width: min(29rem, 39vw) }
+}
+
+@media (height < 36rem) and (aspect-ratio > 1.2) {
+  .sheet { gap: 0.5rem; padding: 0.9rem; font-size: 0.8rem }
+  .sheet :is(h1, dd) { font-size: 1.2rem }
+  .sheet h2 { margin-bottom: -0.3rem }
+  .winter { top: 1rem; left: 1rem; translate: none; width: min(22rem, 42%) }
+  .title { width: min(30rem, 56vw) }
+}

@@ -4,6 +4,7 @@ import ./game
 import ./input
 import ./stage { Stage }
 import ./views/cards { TitleCard, WinterCard }
+import ./views/ending { EndingCard, FlightCaption }
 import ./views/hud { Hud }
 import ./views/pause { PauseDialog }
 
@@ -45,6 +46,8 @@ view Page() {
       :title => <TitleCard/>
       :paused => <PauseDialog/>
       :winter => <WinterCard/>
+      :flight => <FlightCaption/>
+      :ending => <EndingCard/>
       :playing | :freezing => {}
     }
     <dialog.ConfirmDialog/>

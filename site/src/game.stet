@@ -2,21 +2,24 @@
 import widgets/dialog
 import ./checkpoint { Checkpoint }
 import ./input
-import ./paint/guide { Bite }
 import ./rules/calendar { tick_seconds }
 import ./rules/caterpillar { Controls }
+import ./rules/flight { Flight }
 import ./rules/life { Life }
+import ./rules/summer { Bite }
 import ./rules/tundra { Tundra }
 import ./rules/vector { Vector }
 
 const freezing_seconds = 3.0
 
-pub type Phase = title | playing | paused | freezing | winter
+pub type Phase = title | playing | paused | freezing | winter | flight | ending
 
 pub var seed = checkpoint.load().seed
 pub var life = Life(Tundra(@seed), seasons: checkpoint.load().seasons)
 pub var phase = Phase.title
 pub var phase_seconds = 0.0
+
+// The bites of the last few seconds.
 pub var bites = List<Bite>()
 
 // Time that has passed but is less than a tick, and where the caterpillar was a tick ago.
@@ -26,6 +29,8 @@ var last_place: Vector? = none
 // A screen's frames don't line up with the ticks, so the picture goes smoothly between two of them.
 pub live drawn_place = (@last_place else @place).blend(@place, @spare_seconds / tick_seconds)
 live place = @life.summer.caterpillar.place
+
+pub live moth_flight = Flight(if @life.is_moth() { @life.seasons[..] } else { [] })
 
 // From 0 to 1, as the frost takes hold at the end of a summer.
 pub live frost = if @phase == :freezing { min(@phase_seconds / freezing_seconds, 1.0) } else { 0.0 }
@@ -47,6 +52,9 @@ pub fn wake() {
   enter(:playing)
 }
 
+pub fn take_wing() { enter(:flight) }
+pub fn land() { enter(:ending) }
+
 pub fn pause() {
   if @phase == :playing { enter(:paused) }
 }
@@ -65,9 +73,12 @@ pub action ask_to_start_over() {
     accept: "Hatch again",
     is_destructive: true,
   ) {
-    start_life(@seed)
+    hatch_again()
   }
 }
+
+pub fn hatch_again() { start_life(@seed) }
+pub fn hatch_on_new_island() { start_life(u32(Random.below(1_000_000))) }
 
 fn start_life(seed: u32) {
   @seed = seed
@@ -81,6 +92,7 @@ pub fn pass_time(seconds: F64, controls: Controls) {
   match @phase {
     :playing => play(seconds, controls)
     :freezing if @frost == 1.0 => begin_winter()
+    :flight if @phase_seconds > @moth_flight.seconds() => land()
     else => {}
   }
 }
@@ -101,6 +113,7 @@ fn freeze() {
   var next_year = copy @life
   next_year.overwinter()
   checkpoint.save(Checkpoint { seed: @seed, seasons: next_year.seasons })
+  if next_year.is_moth() { checkpoint.record_moth(next_year.total_leaves()) }
   enter(:freezing)
 }
 
@@ -111,6 +124,6 @@ fn begin_winter() {
 
 fn note_bite(leaf_id: Int) {
   tick = @life.summer.tick
-  @bites.retain(bite => bite.is_fresh(tick))
+  @bites.retain(bite => tick - bite.tick < 3 * calendar.ticks_per_second)
   @bites.push(Bite { place: @life.tundra.leaves[leaf_id].place, tick })
 }

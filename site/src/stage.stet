@@ -1,9 +1,11 @@
 // The canvas that fills the window, and the loop that moves and draws each frame.
 import browser
+import ./framing { wanted_camera }
 import ./game
 import ./input
 import ./paint/brush { Pen, hex }
-import ./paint/camera { Camera, usual_zoom }
+import ./paint/camera { Camera }
+import ./paint/flyover
 import ./paint/scene { Scene, Scenery }
 import ./paint/winter
 import ./paint/woolly { Woolly }
@@ -56,29 +58,14 @@ fn fit(pen: Pen) -> Vector {
   size
 }
 
-fn wanted_camera(screen: Vector) -> Camera {
-  close_up = Camera { center: game.drawn_place, zoom: usual_zoom(screen), screen }
-  match game.phase {
-    :title => Camera { ..close_up, zoom: 1.35 * close_up.zoom }.beside_card()
-    // It looks ahead of a rolling ball.
-    :playing | :paused => Camera {
-      ..close_up,
-      center: close_up.center + game.life.summer.caterpillar.rolling * 0.35,
-    }
-    :freezing | :winter => Camera { ..close_up, zoom: 1.8 * close_up.zoom }
-  }
-}
-
 fn draw(pen: Pen, camera: Camera, scenery: Scenery, seconds: F64) {
-  if game.phase == :winter {
-    winter.draw(pen, camera.screen, game.life, game.phase_seconds, seconds)
-  } else {
-    Scene { camera, scenery, life: game.life, seconds }.draw_summer(
-      pen,
-      caterpillar(),
-      game.bites,
-      has_sundial: game.phase == :playing,
-    )
+  scene = Scene { camera, scenery, life: game.life, seconds }
+  match game.phase {
+    :title | :freezing => scene.draw_summer(pen, caterpillar(), game.bites)
+    :playing | :paused => scene.draw_summer(pen, caterpillar(), game.bites, has_sundial: true)
+    :winter => winter.draw(pen, camera.screen, game.life, game.phase_seconds, seconds)
+    :flight => flyover.draw(pen, scene, game.moth_flight, game.phase_seconds)
+    :ending => flyover.draw(pen, scene, game.moth_flight, game.moth_flight.seconds())
   }
 
   draw_whiteout(pen, camera.screen)

@@ -20,12 +20,36 @@ pub fn Camera.sees(self, place: Vector, radius: F64) -> Bool {
   offset.x.abs() < half.x + radius and offset.y.abs() < half.y + radius
 }
 
+pub fn Camera.zoomed(self, factor: F64) -> Camera { Camera { ..self, zoom: @zoom * factor } }
+
+// A view of all these places, in the part of the screen that a tall card leaves clear.
+pub fn framing(places: [Vector], screen: Vector) -> Camera {
+  var low = places.first() else Vector {}
+  var high = low
+  for place in places {
+    low = Vector { x: min(low.x, place.x), y: min(low.y, place.y) }
+    high = Vector { x: max(high.x, place.x), y: max(high.y, place.y) }
+  }
+
+  room = if is_wide(screen) {
+    Vector { x: 0.52 * screen.x, y: 0.88 * screen.y }
+  } else {
+    Vector { x: 0.9 * screen.x, y: 0.33 * screen.y }
+  }
+
+  zoom =
+    min(room.x / max(high.x - low.x + 120.0, 700.0), room.y / max(high.y - low.y + 120.0, 700.0))
+  Camera { center: low.blend(high, 0.5), zoom, screen }.beside_card()
+}
+
+fn is_wide(screen: Vector) -> Bool { screen.x > 1.2 * screen.y }
+
 // Moves the subject into the part of the screen that a tall card leaves clear.
 pub fn Camera.beside_card(self) -> Camera {
-  shift = if @screen.x > 1.2 * @screen.y {
-    Vector { x: -0.2 * @screen.x }
+  shift = if is_wide(@screen) {
+    Vector { x: -0.21 * @screen.x }
   } else {
-    Vector { y: 0.33 * @screen.y }
+    Vector { y: 0.3 * @screen.y }
   }
 
   Camera { ..self, center: @center + shift / @zoom }

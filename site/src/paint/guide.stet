@@ -1,19 +1,15 @@
 // Marks round the caterpillar that show how to bask, and the crumbs of its meals.
 import browser
 import math { pi, tau }
-import ../rules/calendar { Tick }
+import ../rules/calendar
 import ../rules/sun
-import ../rules/summer { Summer }
+import ../rules/summer { Bite, Summer }
 import ../rules/tundra { Tundra }
 import ../rules/vector { Vector }
 import ./brush { Pen, add_circle, add_line, fill, fill_circle, hex, scatter, stroke }
 import ./willows
 
 const crumb_ticks = 40
-
-pub data Bite { place: Vector, tick: Tick }
-
-pub fn Bite.is_fresh(self, tick: Tick) -> Bool { 0 <= tick - @tick < crumb_ticks }
 
 // A small sun, with rays that grow as the body catches more of them, and a line to lie along.
 pub fn draw_sundial(pen: Pen, center: Vector, radius: F64, summer: Summer, tundra: Tundra) {
@@ -54,8 +50,8 @@ fn draw_sun(pen: Pen, center: Vector, sunshine: F64) {
 
 pub fn draw_crumbs(pen: Pen, bites: [Bite], summer: Summer) {
   for bite in bites {
-    if not bite.is_fresh(summer.tick) { continue }
     age = F64(summer.tick - bite.tick) / F64(crumb_ticks)
+    if age >= 1.0 { continue }
     pen.begin_path()
     for crumb in 0..8 {
       key = 16 * bite.tick + crumb

@@ -1,15 +1,17 @@
 // The tundra from above, in layers.
 import browser
+import ../rules/calendar { Tick }
 import ../rules/life { Life }
+import ../rules/summer { Bite }
 import ../rules/sun
 import ../rules/tundra { Tundra }
-import ../rules/vector { Vector }
+import ../rules/vector { Vector, ease }
 import ./boulders
 import ./brush { Pen, look_through, new_sheet }
-import ./camera { Camera }
+import ./camera { Camera, usual_zoom }
 import ./flowers { Flower }
 import ./ground { Turf }
-import ./guide { Bite }
+import ./guide
 import ./light
 import ./trails
 import ./weather
@@ -39,7 +41,7 @@ pub fn Scene.draw_summer(
   summer = @life.summer
   pen.save()
   look_through(pen, @camera)
-  @draw_landscape(pen)
+  @draw_landscape(pen, summer.tick)
   if has_sundial {
     guide.draw_sundial(pen, caterpillar.middle(), 72.0 * caterpillar.size, summer, @life.tundra)
   }
@@ -51,15 +53,23 @@ pub fn Scene.draw_summer(
   weather.draw_snowfall(pen, @camera.screen, weather.nearness_of_frost(summer.tick), @seconds)
 }
 
-fn Scene.draw_landscape(self, pen: Pen) {
+// Fine detail fades from a distance, where it would be slow to draw and too small to see.
+fn Scene.draw_if_close(self, pen: Pen, draw: fn()) {
+  opacity = ease(0.55, 0.8, @camera.zoom / usual_zoom(@camera.screen))
+  if opacity == 0.0 { return }
+  pen.global_alpha = opacity
+  draw()
+  pen.global_alpha = 1
+}
+
+pub fn Scene.draw_landscape(self, pen: Pen, tick: Tick) {
   tundra = @life.tundra
   land = tundra.land
-  tick = @life.summer.tick
   ground.draw_turf(pen, @camera, @scenery.turf, tick)
-  ground.draw_contours(pen, @camera, land)
+  @draw_if_close(pen, () => ground.draw_contours(pen, @camera, land))
   ground.draw_water(pen, @camera, land, @seconds)
   weather.draw_dusting(pen, @camera, land, tick)
-  flowers.draw(pen, @camera, @scenery.flowers, tick, @seconds)
+  @draw_if_close(pen, () => flowers.draw(pen, @camera, @scenery.flowers, tick, @seconds))
   willows.draw_branches(pen, @camera, tundra.willows)
   willows.draw_leaves(pen, @camera, tundra, @life.summer, @seconds)
   ground.draw_snow(pen, @camera, land, tick)

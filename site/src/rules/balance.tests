@@ -12,7 +12,11 @@ type Wintering = on_a_ridge | in_a_drift
 
 data Player { basks: Bool, wintering: Wintering, is_basking: Bool = false, shelter: Vector? = none }
 
-fn Player.live_life(take self, seed: u32) -> Int {
+pub fn sensible_life(seed: u32) -> Life {
+  Player { basks: true, wintering: :on_a_ridge }.live_life(seed)
+}
+
+fn Player.live_life(take self, seed: u32) -> Life {
   var life = Life(Tundra(seed))
   while not life.is_moth() {
     @shelter = none
@@ -24,7 +28,7 @@ fn Player.live_life(take self, seed: u32) -> Int {
     life.overwinter()
   }
 
-  life.total_leaves()
+  life
 }
 
 fn Player.decide(edit self, life: Life) -> Controls {
@@ -74,8 +78,8 @@ fn nearest_shelter(life: Life, wintering: Wintering) -> Vector? {
 
 test "basking pays, and so does freezing where the snow is thin" {
   seed = u32(each(7, 1, 2))
-  wise = Player { basks: true, wintering: :on_a_ridge }.live_life(seed)
-  hasty = Player { basks: false, wintering: :on_a_ridge }.live_life(seed)
-  buried = Player { basks: true, wintering: :in_a_drift }.live_life(seed)
+  wise = sensible_life(seed).total_leaves()
+  hasty = Player { basks: false, wintering: :on_a_ridge }.live_life(seed).total_leaves()
+  buried = Player { basks: true, wintering: :in_a_drift }.live_life(seed).total_leaves()
   expect wise > hasty * 11 / 10 and wise > buried * 11 / 10
 }

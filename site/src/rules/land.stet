@@ -29,7 +29,7 @@ fn remoteness(place: Vector) -> F64 {
 
 fn height(place: Vector, hill: F64, roughness: F64) -> F64 {
   inland = 68.0 + 115.0 * hill + 2.5 * roughness
-  inland - 200.0 * ease(0.66, 1.0, remoteness(place))
+  inland - 200.0 * ease(0.66, 1.0, remoteness(place)) - 60.0 * ease(0.9, 1.0, remoteness(place))
 }
 
 // The wind scours the ridges, and drops their snow in the hollows and behind the hills.

@@ -8,6 +8,9 @@ import ./willow { Leaf }
 const bite_reach = 25.0
 const trail_spacing = 22.0
 
+// Where and when a leaf was eaten.
+pub data Bite { place: Vector, tick: Tick }
+
 pub type Summer {
   pub readonly thaw: Day,
   pub readonly tick: Tick,

@@ -7,7 +7,7 @@ import ./help { Help }
 pub view TitleCard() {
   live winter = game.life.seasons.size
 
-  <section class="sheet panel title" aria-label="Title">
+  <section class="sheet panel beside title" aria-label="Title">
     <h1>"Seven Short Summers"</h1>
     <p>
       "You're an Arctic woolly bear caterpillar. You have seven summers to eat enough for a fine pair of wings, and you'll spend every winter frozen solid."
@@ -35,10 +35,15 @@ pub view WinterCard() {
       <div><dt>"Snow overhead"</dt><dd>"{game.life.snow_here()} cm"</dd></div>
       <div><dt>"Thaw"</dt><dd>{date(@thaw)}</dd></div>
     </dl>
-    <p>
-      "Your next summer will last {days_until_frost(@thaw)} days, of a possible {calendar.frost_day}."
-    </p>
-    <button class="primary" autofocus on.click={game.wake()}>"Wake on {date(@thaw)}"</button>
+    if game.life.is_moth() {
+      <p>"That was your last summer as a caterpillar. This time, something else will wake."</p>
+      <button class="primary" autofocus on.click={game.take_wing()}>"Take wing"</button>
+    } else {
+      <p>
+        "Your next summer will last {days_until_frost(@thaw)} days, of a possible {calendar.frost_day}."
+      </p>
+      <button class="primary" autofocus on.click={game.wake()}>"Wake on {date(@thaw)}"</button>
+    }
   </section>
 }
 

@@ -9,7 +9,8 @@ ul {
 
 li { display: grid; grid-template-columns: 1.3rem 1fr; gap: 0.7rem; margin: 0 }
 li > :global(svg) { width: 1.3rem; height: 1.3rem; color: var(--sun) }
-strong, kbd { color: var(--paper) }
+strong { color: var(--paper) }
+kbd { border-color: #66739a; background: #2c3859; color: var(--paper); font-size: 0.9em }
 
 .with-touch { display: none }
 

@@ -1,0 +1,100 @@
+import test_tabs { BrowserTab, TestColor, css, role, wait }
+import ../helpers { figures, open_saved, panel, stage, wait_for_winter }
+import ../rules/life { Season }
+import ../rules/tundra { Spot, Tundra }
+import ../rules/vector { Vector }
+
+with test_tabs
+
+// Each summer goes 100 units further east from where the caterpillar hatched, and eats 10 more
+// leaves than the one before.
+fn eastward(count: Int) -> List<Season> {
+  start = Tundra(7).hatching.place
+  List.filled_by(count, summer => {
+    trail = List.filled_by(11, step => start + Vector { x: F64(100 * summer + 10 * step) })
+    Season { end: Spot { place: trail[10], heading: 0.0 }, leaves: 10 * (summer + 1), trail }
+  })
+}
+
+fn take_wing() -> BrowserTab {
+  tab = open_saved(eastward(7))
+  tab.click("Continue from winter 7")
+  tab.click("Take wing")
+  tab
+}
+
+test "the moth flies back over every summer, last to first, and then lands" {
+  tab = take_wing()
+  expect tab.texts(role(:status)).has("Wings, at last.")
+  wait(3500ms)
+  for summer in reverse 1..=7 {
+    expect tab.texts(css(".caption p")) == ["Back over summer {summer}: {10 * summer} leaves"]
+    wait(1100ms)
+  }
+
+  expect tab.is_visible("A slender moth") and figures(tab) == ["280", "37 mm", "280"]
+}
+
+test "the table gives each summer's thaw from the snow of the winter before" {
+  tab = take_wing()
+  tab.click("Skip")
+  land = Tundra(7).land
+  var snow = 55
+  var expected = List<Text>()
+  for summer, season in eastward(7) {
+    woke = date((snow + 3) / 4)
+    snow = land.snow_depth(season.end.place)
+    expected.extend(["{summer + 1}", woke, "{10 * (summer + 1)}", "{snow} cm"])
+  }
+
+  expect tab.texts(css("tbody td")) == expected
+}
+
+test "the ending draws each summer's trail in its own color" {
+  tab = take_wing()
+  tab.click("Skip")
+  tab.resize(1000, 700)
+  wait(6s)
+
+  // The trail is 700 units long. With its margin it fills 520 pixels, centered at 710.
+  pixels_per_summer = 100.0 * 520.0 / 820.0
+  third = tab.color_at(role(:img, stage), 710.0 - pixels_per_summer, 350.0)
+  seventh = tab.color_at(role(:img, stage), 710.0 + 3.0 * pixels_per_summer, 350.0)
+  expect third == TestColor { r: 0xff, g: 0xe4, b: 0x5e, a: 255 }
+  expect seventh == TestColor { r: 0xe7, g: 0x9b, b: 0xff, a: 255 }
+}
+
+test "the seventh summer ends in a moth, whose record is kept" {
+  set_time_limit(180s)
+  tab = open_saved(eastward(6))
+  tab.click("Continue from winter 6")
+  tab.click(css(".winter button"))
+  expect tab.is_visible("Summer 7 of 7")
+  wait_for_winter(tab)
+  total = 210 + (figures(tab)[0].to_int() else panic("it's a number"))
+  tab.reload()
+  tab.click("Continue from winter 7")
+  tab.click("Take wing")
+  tab.click("Skip")
+  expect figures(tab)[0] == "{total}" and tab.stored(:local, "most leaves") == "{total}"
+}
+
+test "a better record from before is still the best" {
+  tab = take_wing()
+  tab.store(:local, "most leaves", "900")
+  tab.click("Skip")
+  expect figures(tab) == ["280", "37 mm", "900"]
+}
+
+test "a new life starts afresh, on the same island or another" {
+  tab = take_wing()
+  tab.click("Skip")
+  choice = each("Same island", "New island")
+  tab.click(choice)
+  expect tab.is_visible("Summer 1 of 7") and panel(tab, "Leaves") == ["0", "0 in all"]
+  forecast = panel(tab, "Forecast")
+  expect (forecast[1] == "55 cm of snow") == (choice == "Same island")
+  tab.reload()
+  tab.click("Hatch")
+  expect panel(tab, "Forecast") == forecast
+}
