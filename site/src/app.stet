@@ -1,5 +1,6 @@
 import widgets/dialog
 import widgets/shortcuts { Command }
+import ./chimes
 import ./game
 import ./input
 import ./stage { Stage }
@@ -8,11 +9,12 @@ import ./views/ending { EndingCard, FlightCaption }
 import ./views/hud { Hud }
 import ./views/pause { PauseDialog }
 
-type Shortcut = pause
+type Shortcut = pause | mute
 
 const commands: List<Command<Shortcut>> = [
   Command { id: Shortcut.pause, label: "Pause", keys: "p" },
   Command { id: Shortcut.pause, label: "Pause", keys: "escape" },
+  Command { id: Shortcut.mute, label: "Mute", keys: "m" },
 ]
 
 var listener = shortcuts.Listener()
@@ -34,6 +36,7 @@ fn press_key(event: KeyEvent) {
 
   match @listener.press(event, commands) {
     some(:pause) => game.pause()
+    some(:mute) => chimes.toggle()
     none => input.key_down(event)
   }
 }

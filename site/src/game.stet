@@ -1,6 +1,7 @@
 // The state of the game, and what moves it from one phase to the next.
 import widgets/dialog
 import ./checkpoint { Checkpoint }
+import ./chimes
 import ./input
 import ./rules/calendar { tick_seconds }
 import ./rules/caterpillar { Controls }
@@ -11,6 +12,7 @@ import ./rules/tundra { Tundra }
 import ./rules/vector { Vector }
 
 const freezing_seconds = 3.0
+const countdown_days = 5
 
 pub type Phase = title | playing | paused | freezing | winter | flight | ending
 
@@ -49,10 +51,15 @@ pub fn begin() {
 pub fn wake() {
   @bites.clear()
   @last_place = none
+  chimes.thaw()
   enter(:playing)
 }
 
-pub fn take_wing() { enter(:flight) }
+pub fn take_wing() {
+  chimes.flight()
+  enter(:flight)
+}
+
 pub fn land() { enter(:ending) }
 
 pub fn pause() {
@@ -98,6 +105,7 @@ pub fn pass_time(seconds: F64, controls: Controls) {
 }
 
 fn play(seconds: F64, controls: Controls) {
+  day_before = @life.summer.day()
   @spare_seconds += seconds
   while @spare_seconds >= tick_seconds {
     @spare_seconds -= tick_seconds
@@ -105,7 +113,12 @@ fn play(seconds: F64, controls: Controls) {
     if @life.advance(controls) is some(id) { note_bite(id) }
   }
 
-  if @life.summer.is_over() { freeze() }
+  day = @life.summer.day()
+  if @life.summer.is_over() {
+    freeze()
+  } else if day != day_before and calendar.days_until_frost(day) <= countdown_days {
+    chimes.countdown()
+  }
 }
 
 // The checkpoint is saved at once, though the picture of this summer stays for a moment.
@@ -114,6 +127,7 @@ fn freeze() {
   next_year.overwinter()
   checkpoint.save(Checkpoint { seed: @seed, seasons: next_year.seasons })
   if next_year.is_moth() { checkpoint.record_moth(next_year.total_leaves()) }
+  chimes.frost()
   enter(:freezing)
 }
 
@@ -125,5 +139,6 @@ fn begin_winter() {
 fn note_bite(leaf_id: Int) {
   tick = @life.summer.tick
   @bites.retain(bite => tick - bite.tick < 3 * calendar.ticks_per_second)
+  chimes.bite(@bites.size)
   @bites.push(Bite { place: @life.tundra.leaves[leaf_id].place, tick })
 }

@@ -74,3 +74,14 @@ test "a checkpoint that can't be read gives a new life" {
   tab.click("Hatch")
   expect panel(tab, "Calendar")[0] == "June 15"
 }
+
+test "muting is remembered" {
+  tab = hatch()
+  expect tab.attribute("Mute", "aria-pressed") == "false"
+  tab.click("Mute")
+  tab.reload()
+  tab.click("Hatch")
+  expect tab.attribute("Mute", "aria-pressed") == "true"
+  tab.press("m")
+  expect tab.attribute("Mute", "aria-pressed") == "false"
+}

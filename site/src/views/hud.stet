@@ -1,6 +1,7 @@
 // The panels round the edge of the screen during a summer.
 import browser
 import icons { Icon }
+import ../chimes
 import ../game
 import ../input
 import ../paint/minimap
@@ -17,11 +18,7 @@ pub view Hud() {
     <Forecast/>
     <Advice/>
     <CurlButton/>
-    <div class="tools">
-      <button class="icon panel" aria-label="Pause" title="Pause (P)" on.click={game.pause()}>
-        <Icon name={icons.pause}/>
-      </button>
-    </div>
+    <Tools/>
   </div>
 }
 
@@ -116,4 +113,15 @@ view CurlButton() {
     <Icon name={icons.shell}/>
     "Hold to curl"
   </button>
+}
+
+view Tools() {
+  <div class="tools">
+    <button class="icon panel" aria-label="Mute" aria-pressed={chimes.is_muted} title="Mute (M)" on.click={chimes.toggle()}>
+      if chimes.is_muted { <Icon name={icons.volume_x}/> } else { <Icon name={icons.volume_2}/> }
+    </button>
+    <button class="icon panel" aria-label="Pause" title="Pause (P)" on.click={game.pause()}>
+      <Icon name={icons.pause}/>
+    </button>
+  </div>
 }
