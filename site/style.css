@@ -89,6 +89,10 @@ dialog h1 { font-weight: 400 }
   .beside { top: 50%; bottom: auto; left: 3vw; translate: 0 -50%; width: min(29rem, 39vw) }
 }
 
+@media (width < 36rem) {
+  .sheet { gap: 0.7rem; padding-block: 1rem; font-size: 0.85rem }
+}
+
 @media (height < 36rem) and (aspect-ratio > 1.2) {
   .sheet { gap: 0.5rem; padding: 0.9rem; font-size: 0.8rem }
   .sheet :is(h1, dd) { font-size: 1.2rem }

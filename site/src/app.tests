@@ -1,6 +1,6 @@
-import test_tabs { TestColor, role, wait }
+import test_tabs { TestColor, css, role, wait }
 import ./helpers {
-  color_near_middle, degrees, figures, hatch, hold, leaves, panel, snow_here, stage,
+  color_near_middle, degrees, figures, hatch, hold, leaves, open_game, panel, snow_here, stage,
   wait_for_winter,
 }
 import ./rules/tundra { Tundra }
@@ -23,7 +23,7 @@ test "the caterpillar is drawn in the middle, and its tail swings round as it tu
   tab = hatch()
 
   // This is the plain brown segment behind its neck, 6 map units from the middle.
-  (west, east) = (-3.5, 3.5)
+  (west, east) = (-4.5, 4.5)
   wait(2s)
   expect is_dark(color_near_middle(tab, west, 0.0))
     and not is_dark(color_near_middle(tab, 22.0, 0.0))
@@ -105,4 +105,20 @@ test "the next summer begins where this one froze, on the date that was forecast
   expect tab.is_visible("Summer 2 of 7") and panel(tab, "Calendar")[0] == thaw
   expect panel(tab, "Forecast") == forecast and forecast[0] == "Thaw {thaw}"
   expect panel(tab, "Leaves") == ["0", "{eaten} in all"]
+}
+
+test "everything fits a phone, either way up" {
+  (width, height) = each((360, 640), (740, 360))
+  tab = open_game()
+  tab.resize(width, height)
+  expect not tab.overflows_horizontally(css(".sheet"))
+  tab.click("Hatch")
+  wait(1s)
+  boxes = tab.bounding_boxes(css(".hud .panel"))
+  expect boxes.size == 8
+  for i, box in boxes {
+    expect box.x >= 0.0 and box.x + box.width <= F64(width)
+    expect box.y >= 0.0 and box.y + box.height <= F64(height)
+    expect not boxes[..i].any(other => other.overlaps(box))
+  }
 }

@@ -6,7 +6,7 @@ import ./rules/life { Seasons }
 
 pub const stage = "The tundra"
 
-// At this size, a map unit is half a pixel. Four frames a second keep the game at full speed.
+// At this size, a map unit is 0.7 pixels. Four frames a second keep the game at full speed.
 pub fn open_game() -> BrowserTab {
   tab = open_blank_tab()
   tab.resize(440, 440)

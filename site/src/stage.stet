@@ -9,6 +9,7 @@ import ./paint/flyover
 import ./paint/scene { Scene, Scenery }
 import ./paint/winter
 import ./paint/woolly { Woolly }
+import ./rules/calendar
 import ./rules/vector { Vector, ease }
 
 // A slow device gets a slower game rather than a jumpy one.
@@ -34,6 +35,9 @@ pub view Stage() {
 fn animate(canvas: HTMLCanvasElement) {
   pen = canvas.get_context("2d", alpha: false) else return
   scenery = Scenery(game.life.tundra)
+
+  // This stills the snowfall, the breeze and the aurora, which only move for show.
+  is_calm = Window.matches_media("(prefers-reduced-motion: reduce)")
   var camera = wanted_camera(fit(pen))
   var last_frame = await Window.next_frame()
   loop {
@@ -42,7 +46,7 @@ fn animate(canvas: HTMLCanvasElement) {
     last_frame = now
     game.pass_time(seconds, input.controls(camera, game.drawn_place))
     camera = camera.eased_toward(wanted_camera(fit(pen)), seconds)
-    draw(pen, camera, scenery, now / 1000.0)
+    draw(pen, camera, scenery, if is_calm { 0.0 } else { now / 1000.0 })
   }
 }
 
@@ -76,12 +80,15 @@ fn caterpillar() -> Woolly {
   Woolly { body: game.life.summer.caterpillar, place: game.drawn_place, size, frost: game.frost }
 }
 
-// A blizzard hides the change from summer to winter.
+// A blizzard hides each change between summer and winter.
 fn draw_whiteout(pen: Pen, screen: Vector) {
-  opacity = if game.phase == :winter {
-    ease(0.9, 0.0, game.phase_seconds)
-  } else {
-    game.frost.powi(2)
+  summer = game.life.summer
+  opacity = match game.phase {
+    :freezing => game.frost.powi(2)
+    :winter | :flight => ease(0.9, 0.0, game.phase_seconds)
+    :playing if not game.life.seasons.is_empty() =>
+      ease(0.7, 0.0, calendar.days(summer.tick) - F64(summer.thaw))
+    else => 0.0
   }
 
   if opacity == 0.0 { return }

@@ -8,8 +8,8 @@ pub data Camera { center: Vector, zoom: F64, screen: Vector }
 // A rectangle of a field's corners, including those on its edges.
 pub data Patch { left: Int, top: Int, right: Int, bottom: Int }
 
-// The zoom at which about the same area of the map shows, on a phone or a monitor.
-pub fn usual_zoom(screen: Vector) -> F64 { max((screen.x * screen.y).sqrt() / 880.0, 0.1) }
+// A phone shows a little less of the map than a monitor does.
+pub fn usual_zoom(screen: Vector) -> F64 { 0.3 + (screen.x * screen.y).sqrt() / 1100.0 }
 
 pub fn Camera.to_map(self, pixel: Vector) -> Vector { @center + (pixel - @screen / 2.0) / @zoom }
 pub fn Camera.top_left(self) -> Vector { @to_map(Vector {}) }

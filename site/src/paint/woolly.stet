@@ -26,6 +26,7 @@ pub fn Woolly.draw(self, pen: Pen, toward_sun: Vector) {
   draw_shadow(pen, segments, toward_sun)
   glow(pen, segments[segment_count / 2].place, 62.0, hex(0xffb347), 0.6 * @heat() * @heat())
   @draw_coat(pen, segments, toward_sun)
+  fill_circle(pen, Vector {}, 10.0 * ease(0.7, 1.0, @curl()), "#2b160e")
   draw_back(pen, segments, hex(0xf6d66a).blend(hex(0xffffff), @frost))
   draw_head(pen, segments[0])
   pen.restore()
@@ -33,11 +34,12 @@ pub fn Woolly.draw(self, pen: Pen, toward_sun: Vector) {
 
 pub fn Woolly.middle(self) -> Vector { @place + @segments()[segment_count / 2].place * @size }
 
+fn Woolly.curl(self) -> F64 { ease(0.0, 1.0, max(@body.curl, 4.0 * @frost)) }
 fn Woolly.heat(self) -> F64 { F64(@body.warmth) / F64(warmth.hottest) }
 
 // The head comes first, and all are measured from the caterpillar's place.
 fn Woolly.segments(self) -> List<Segment> {
-  curl = ease(0.0, 1.0, max(@body.curl, 4.0 * @frost))
+  curl = @curl()
   var segments = List<Segment>(), place = Vector {}
   for i, angle in @body.spine {
     // A wave of bunching runs from the tail to the head as it crawls.

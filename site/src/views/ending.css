@@ -7,7 +7,7 @@
   align-items: center;
   gap: 1rem;
   padding: 0.4rem 0.5rem 0.4rem 1.2rem;
-  white-space: nowrap;
+  width: max-content;
   animation: fade-in 1.5s;
 }
 
@@ -33,8 +33,12 @@
 .summers { flex: none; border: 0; background: none; --row-background: transparent }
 .summers :global(:is(th, td)) { height: auto; padding: 0.3rem 0.5rem; background: none }
 
-.choices { display: flex; flex-wrap: wrap; justify-content: center; gap: 0.5rem }
-.choices button { flex: 1 }
+.choices { display: flex; flex-wrap: wrap; justify-content: center; gap: 0.3rem }
+.choices button { flex: 1; padding-inline: 0.4rem; font-size: inherit }
+
+@media (width < 56rem) {
+  .summers :global(:is(th, td)) { padding: 0.2rem 0.3rem; font-size: 0.78rem }
+}
 
 @media (aspect-ratio <= 1.2) {
   section.sheet { max-height: 58% }

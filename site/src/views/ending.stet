@@ -50,12 +50,12 @@ pub view EndingCard() {
       <div><dt>"Wingspan"</dt><dd>"{flight.wingspan(@leaves)} mm"</dd></div>
       <div><dt>"Your best"</dt><dd>"{max(checkpoint.best, @leaves)}"</dd></div>
     </dl>
-    <Summers/>
     <div class="choices">
       <button class="primary" on.click={game.hatch_on_new_island()}>"New island"</button>
       <button class="ghost" on.click={game.hatch_again()}>"Same island"</button>
       <button class="ghost" on.click={game.take_wing()}>"Fly again"</button>
     </div>
+    <Summers/>
   </section>
 }
 

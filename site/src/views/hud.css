@@ -19,7 +19,7 @@ section { padding: 0.7rem 0.9rem }
 
 .calendar { grid-area: calendar }
 .leaves { grid-area: leaves; justify-self: end; align-self: start; min-width: 7rem }
-.warmth { grid-area: warmth }
+.warmth { grid-area: warmth; align-self: end }
 .forecast { grid-area: forecast; align-self: end }
 .advice { grid-area: advice; place-self: end center }
 
@@ -97,6 +97,7 @@ section { padding: 0.7rem 0.9rem }
 @media (width < 46rem), (height < 30rem) {
   .hud { grid-template-columns: 9.2rem minmax(0, 1fr) 9.2rem; gap: 0.4rem; padding: 0.5rem }
   section { padding: 0.45rem 0.6rem }
+  h2 { font-size: 0.62rem; letter-spacing: 0.06em }
   .figure { font-size: 1.2rem }
   .forecast .figure { font-size: 1rem }
   .detail { font-size: 0.75rem }
@@ -106,7 +107,7 @@ section { padding: 0.7rem 0.9rem }
 
 @media (width < 36rem) {
   .hud {
-    grid-template-rows: auto auto 1fr auto auto;
+    grid-template-rows: auto auto 1fr auto min-content;
     grid-template-areas:
       "calendar . leaves"
       ". . tools"

@@ -117,7 +117,13 @@ view CurlButton() {
 
 view Tools() {
   <div class="tools">
-    <button class="icon panel" aria-label="Mute" aria-pressed={chimes.is_muted} title="Mute (M)" on.click={chimes.toggle()}>
+    <button
+      class="icon panel"
+      aria-label="Mute"
+      aria-pressed={chimes.is_muted}
+      title="Mute (M)"
+      on.click={chimes.toggle()}
+    >
       if chimes.is_muted { <Icon name={icons.volume_x}/> } else { <Icon name={icons.volume_2}/> }
     </button>
     <button class="icon panel" aria-label="Pause" title="Pause (P)" on.click={game.pause()}>
