@@ -1,0 +1,83 @@
+// What the canvas shows, and the gestures that are made on it.
+import test_tabs { BrowserTab, TestColor, css, open_blank_tab, role, wait }
+import ./helpers { color_near_middle, hatch, hold, leaves, open_saved, snow_here }
+import ./rules/life { Season }
+import ./rules/tundra { Spot, Tundra }
+
+with test_tabs
+
+fn is_leaf_green(color: TestColor) -> Bool { color.g > color.r + 25 and color.g > color.b + 70 }
+fn is_snow_white(color: TestColor) -> Bool { color.r > 140 and color.g > 150 and color.b > 190 }
+
+fn color_at_offset(tab: BrowserTab, offset: Vector) -> TestColor {
+  color_near_middle(tab, 0.7 * offset.x, 0.7 * offset.y)
+}
+
+fn wake_at(place: Vector) -> BrowserTab {
+  tab = open_saved([Season { end: Spot { place, heading: 0.0 }, leaves: 0, trail: [] }])
+  tab.click("Continue from winter 1")
+  tab.click(css(".winter button"))
+  tab
+}
+
+test "the leaves that are drawn are the ones that haven't been counted" {
+  tundra = Tundra(7)
+  willow = tundra.willows.first_where(it => tundra.land.snow_depth(it.root) == 0)
+    else panic("one grows on a ridge")
+
+  // It wakes just west of the westernmost leaf, with its tail lying away from the rest.
+  first = willow.leaves.min_by(leaf => leaf.place.x.to_int_clamped()) else panic("it has leaves")
+  place = first.place - Vector { x: 20.0 }
+  tab = wake_at(place)
+  wait(5s)
+  in_reach = willow.leaves.count(leaf => leaf.place.distance_to(place) < 25.0)
+  expect leaves(tab) == in_reach and in_reach >= 1
+  for leaf in willow.leaves {
+    is_drawn = is_leaf_green(color_at_offset(tab, leaf.place - place))
+    expect is_drawn == (leaf.place.distance_to(place) >= 25.0)
+  }
+}
+
+test "snow is drawn until the day that it melts" {
+  tundra = Tundra(7)
+  drift = Vector { x: -20.0, y: 130.0 }
+  expect tundra.land.snow_depth(tundra.hatching.place + drift) == 123
+  tab = hatch()
+
+  // That much lasts for nearly 31 days, of which 14 have gone when the caterpillar hatches.
+  wait(15s)
+  expect is_snow_white(color_at_offset(tab, drift))
+  wait(3s)
+  expect not is_snow_white(color_at_offset(tab, drift))
+}
+
+test "Space rolls it down into deeper snow, even when a button has the focus" {
+  tab = hatch()
+  tab.focus("Pause")
+  hold(tab, "space", 3s)
+  expect snow_here(tab) > 80 and not tab.is_visible(role(:dialog, "Paused"))
+}
+
+test "a finger leads it, until the touch is interrupted" {
+  tab = open_blank_tab()
+  tab.add_touch_screen()
+  tab.resize(440, 440)
+  tab.set_frame_rate(4)
+  tab.visit("/")
+  tab.tap("Hatch")
+  wait(2s)
+  tab.finger_down(role(:img, helpers.stage), 400.0, 220.0)
+  wait(3s)
+  expect leaves(tab) > 0
+  tab.cancel_touch()
+  stopped_at = snow_here(tab)
+  wait(3s)
+  expect snow_here(tab) == stopped_at
+}
+
+test "random clicks and keys break nothing" {
+  set_time_limit(120s)
+  tab = hatch()
+  tab.run_random_steps(30)
+  expect tab.count(role(:img, helpers.stage)) == 1
+}
