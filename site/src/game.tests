@@ -85,3 +85,14 @@ test "muting is remembered" {
   tab.press("m")
   expect tab.attribute("Mute", "aria-pressed") == "false"
 }
+
+test "Space that's still held from a roll doesn't skip the winter, but a fresh press does" {
+  tab = open_saved([first_summer()])
+  tab.key_down("space")
+  tab.click("Continue from winter 1")
+  tab.key_repeat("space")
+  tab.key_up("space")
+  expect tab.is_visible("Winter 1 of 7")
+  tab.press("space")
+  expect tab.is_visible("Summer 2 of 7")
+}

@@ -12,7 +12,7 @@ import ./paint/woolly { Woolly }
 import ./rules/calendar
 import ./rules/vector { Vector, ease }
 
-// A slow device gets a slower game rather than a jumpy one.
+// A long gap between frames counts as this much, so that a stall doesn't use up the summer.
 const longest_frame_seconds = 0.25
 
 // A canvas with more pixels than this is slow to paint.

@@ -12,7 +12,7 @@ type Wintering = on_a_ridge | in_a_drift
 
 data Player { basks: Bool, wintering: Wintering, is_basking: Bool = false, shelter: Vector? = none }
 
-pub fn sensible_life(seed: u32) -> Life {
+fn sensible_life(seed: u32) -> Life {
   Player { basks: true, wintering: :on_a_ridge }.live_life(seed)
 }
 

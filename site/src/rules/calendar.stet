@@ -38,6 +38,8 @@ pub fn thaw_day(depth: Depth) -> Day {
     if day < result { is_still_snowy(depth, first_tick_of(day)) }
   }
 
+  claim depth <= 4 * result < depth + 4
+
   // Even the deepest drift leaves half a summer.
   claim frost_day - result >= 35
 

@@ -66,10 +66,11 @@ fn stride(heat: Warmth) -> F64 { F64(crawl_speed(heat)) / 1000.0 * tick_seconds 
 
 pub fn Caterpillar.advance(edit self, controls: Controls, tundra: Tundra, tick: Tick) {
   // Warmth alone sets the length of a step, which only a boulder or a shore can turn aside.
+  spec step = F64(crawl_speed(old @warmth)) / 1000.0 * tick_seconds
   claim if controls.posture == :crawling {
     identical(
       @place,
-      tundra.settle(old @place, old @place + Vector.toward(@heading) * stride(old @warmth)),
+      tundra.settle(old @place, old @place + Vector.toward(@heading) * step),
     )
   }
 

@@ -35,6 +35,10 @@ fn checkpoint(tundra: Tundra, seasons: [Season]) -> Spot {
 
 // A life at the thaw that follows these summers.
 pub fn Life.new(take tundra: Tundra, take seasons: Seasons = []) -> Life {
+  spec start = old (seasons.last()?.end else tundra.hatching)
+  claim identical(result.summer.caterpillar.place, start.place)
+  claim result.summer.day() == thaw_day((old tundra).land.snow_depth(start.place))
+
   summer = Summer(tundra, checkpoint(tundra, seasons))
   Life { tundra: Frozen.of(tundra), seasons, summer }
 }
