@@ -37,7 +37,7 @@ fn draw_dusk(pen: Pen, setting: Scene, darkness: F64) {
   pen.begin_path()
   add_view(pen, setting.camera)
   pen.global_composite_operation = :multiply
-  fill(pen, hex(0xffffff).blend(hex(0x8690c8), darkness).css())
+  fill(pen, hex(0xffffff).blend(hex(0x969cd6), darkness).css())
   pen.global_composite_operation = :source_over
 }
 

@@ -122,8 +122,8 @@ pub fn draw_contours(pen: Pen, camera: Camera, land: Land) {
 table Water | below: F64 | color: Str {
   shallows  | 0.0        | "#5fa3a3"
   shelf     | -5.0       | "#40868f"
-  deep      | -18.0      | "#2c6a7d"
-  open_sea  | -50.0      | "#21546b"
+  deep      | -18.0      | "#255c75"
+  open_sea  | -50.0      | "#153c59"
 }
 
 pub fn draw_water(pen: Pen, camera: Camera, land: Land, seconds: F64) {
@@ -152,4 +152,13 @@ pub fn draw_snow(pen: Pen, camera: Camera, land: Land, tick: Tick) {
     trace_above(pen, camera, land.snow, melted + thickness)
     fill(pen, "rgb(250 252 255 / 0.4)")
   }
+}
+
+// Snow that lies on water is tinted as ice, since the shore under it still stops a caterpillar.
+pub fn draw_ice(pen: Pen, camera: Camera, land: Land) {
+  trace_above(pen, camera, land.heights, -0.4)
+  stroke(pen, "rgb(50 120 150 / 0.4)", 2.0)
+  add_view(pen, camera)
+  pen.fill_style = "rgb(70 165 190 / 0.3)"
+  pen.fill(:evenodd)
 }

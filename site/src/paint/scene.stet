@@ -73,6 +73,7 @@ pub fn Scene.draw_landscape(self, pen: Pen, tick: Tick) {
   willows.draw_branches(pen, @camera, tundra.willows)
   willows.draw_leaves(pen, @camera, tundra, @life.summer, @seconds)
   ground.draw_snow(pen, @camera, land, tick)
+  ground.draw_ice(pen, @camera, land)
   trails.draw_faint(pen, @life.summer.trail(), "rgb(70 45 25 / 0.2)")
   light.draw_relief(pen, @camera, @scenery.light_sheet, land, tick)
   boulders.draw(pen, @camera, tundra.boulders, sun.bearing(tick))

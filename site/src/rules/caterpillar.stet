@@ -68,10 +68,7 @@ pub fn Caterpillar.advance(edit self, controls: Controls, tundra: Tundra, tick: 
   // Warmth alone sets the length of a step, which only a boulder or a shore can turn aside.
   spec step = F64(crawl_speed(old @warmth)) / 1000.0 * tick_seconds
   claim if controls.posture == :crawling {
-    identical(
-      @place,
-      tundra.settle(old @place, old @place + Vector.toward(@heading) * step),
-    )
+    identical(@place, tundra.settle(old @place, old @place + Vector.toward(@heading) * step))
   }
 
   claim if controls.posture == :resting { identical(@place, old @place) }
