@@ -96,3 +96,13 @@ test "Space that's still held from a roll doesn't skip the winter, but a fresh p
   tab.press("space")
   expect tab.is_visible("Summer 2 of 7")
 }
+
+test "a key that's let go in another window doesn't stick" {
+  tab = hatch()
+  tab.key_down("up")
+  tab.hide()
+  tab.show()
+  tab.click("Resume")
+  wait(4s)
+  expect snow_here(tab) == 55 and leaves(tab) == 0
+}
