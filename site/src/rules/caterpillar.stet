@@ -74,6 +74,10 @@ pub fn Caterpillar.advance(edit self, controls: Controls, tundra: Tundra, tick: 
   claim if controls.posture == :resting { identical(@place, old @place) }
   claim if tundra.land.is_dry(old @place) { tundra.land.is_dry(@place) }
 
+  // It warms or cools once, by what it feels where the step ends.
+  claim @posture == controls.posture
+  claim @warmth == warmth.after_tick(old @warmth, @exposure(tundra, tick))
+
   start = copy @place
   @posture = controls.posture
   if @posture == :curled {
@@ -88,6 +92,13 @@ pub fn Caterpillar.advance(edit self, controls: Controls, tundra: Tundra, tick: 
 
   @follow_head(start.distance_to(@place))
   @warmth = warmth.after_tick(@warmth, @exposure(tundra, tick))
+}
+
+// A claim can't call a function that edits, so it speaks of one `advance` by this.
+pub fn Caterpillar.advanced(self, controls: Controls, tundra: Tundra, tick: Tick) -> Caterpillar {
+  var next = copy self
+  next.advance(controls, tundra, tick)
+  next
 }
 
 fn Caterpillar.steer(edit self, steering: Steering) {

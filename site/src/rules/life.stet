@@ -1,10 +1,11 @@
 // A whole life: seven summers, each of which begins where the last one ended.
 import json { Json }
-import ./calendar { Day, Depth, first_tick_of, thaw_day }
+import ./calendar { Day, Depth, first_tick_of, thaw_day, tick_seconds }
 import ./caterpillar { Controls }
 import ./summer { Summer }
 import ./tundra { Spot, Tundra }
 import ./vector { Vector }
+import ./warmth { crawl_speed }
 
 pub const summer_count = 7
 
@@ -52,7 +53,39 @@ pub fn Life.total_leaves(self) -> Int {
 // Runs one tick, and returns the leaf that was eaten in it.
 pub fn Life.advance(edit self, controls: Controls) -> Int? {
   claim @total_leaves() == old @total_leaves() + (if result is none { 0 } else { 1 })
-  claim identical(@seasons, old @seasons)
+  claim identical(@seasons, old @seasons) and identical(@tundra, old @tundra)
+
+  // All that happens is one `Summer.advance`, so its claims hold here too.
+  claim if old @is_moth() {
+    identical(self, old self)
+  } else {
+    identical((@summer, result), (old @summer).advanced(controls, @tundra))
+  }
+
+  // From the thaw to the frost, each tick is one step, whose length follows the body's warmth.
+  spec is_awake = old (@seasons.size < 7 and @summer.tick < 70 * 60)
+  spec before = old @summer.caterpillar
+  spec step = F64(crawl_speed(before.warmth)) / 1000.0 * tick_seconds
+  claim @summer.tick == old @summer.tick + (if is_awake { 1 } else { 0 })
+  claim if is_awake {
+    identical(@summer.caterpillar, before.advanced(controls, @tundra, old @summer.tick))
+  }
+
+  claim if is_awake and controls.posture == :crawling {
+    identical(
+      @summer.caterpillar.place,
+      @tundra.settle(
+        before.place,
+        before.place + Vector.toward(@summer.caterpillar.heading) * step,
+      ),
+    )
+  }
+
+  claim if not is_awake or controls.posture == :resting {
+    identical(@summer.caterpillar.place, before.place)
+  }
+
+  claim if @tundra.land.is_dry(before.place) { @tundra.land.is_dry(@summer.caterpillar.place) }
 
   if @is_moth() { return none }
   @summer.advance(controls, @tundra)

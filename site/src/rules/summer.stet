@@ -41,6 +41,11 @@ pub fn Summer.advance(edit self, controls: Controls, tundra: Tundra) -> Int? {
   claim if old @is_over() { identical(self, old self) } else { @tick == old @tick + 1 }
   claim @thaw == old @thaw
 
+  // The caterpillar takes just one step, and nothing else moves it or warms it.
+  claim if not old @is_over() {
+    identical(@caterpillar, (old @caterpillar).advanced(controls, tundra, old @tick))
+  }
+
   // The count goes up by one for a leaf that was still there, and at no other time.
   claim match result {
     some(id) => not (old @eaten).has(id) and @leaf_count() == old @leaf_count() + 1
@@ -70,6 +75,13 @@ pub fn Summer.advance(edit self, controls: Controls, tundra: Tundra) -> Int? {
   id = try @leaf_to_eat(tundra)
   @eaten.add(id)
   id
+}
+
+// The summer after one `advance`, and the leaf that was eaten, for claims to speak of.
+pub fn Summer.advanced(self, controls: Controls, tundra: Tundra) -> (Summer, Int?) {
+  var next = copy self
+  leaf = next.advance(controls, tundra)
+  (next, leaf)
 }
 
 fn Summer.leaf_to_eat(self, tundra: Tundra) -> Int? {

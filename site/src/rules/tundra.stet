@@ -102,6 +102,13 @@ fn drawbacks(land: Land, place: Vector) -> Int {
 pub fn Tundra.settle(self, from: Vector, to: Vector) -> Vector {
   claim if @land.is_dry(from) { @land.is_dry(result) }
 
+  // On open ground, it gets just where it was going.
+  spec is_blocked = any boulder in @boulders {
+    boulder.center.distance_to(to) < boulder.clearance()
+  }
+
+  claim if @land.is_dry(to) and not is_blocked { identical(result, to) }
+
   place = @clear_of_boulders(to)
   if @land.is_dry(place) { return place }
   uphill = @land.heights.slope(place).with_length(1.0)
