@@ -13,7 +13,17 @@ pub data Waypoint { place: Vector, summer: Int }
 
 pub type Flight { pub readonly route: List<Waypoint> }
 
+// Every footprint, in the order that they were left.
+spec fn crawled(seasons: [Season]) -> [Waypoint] {
+  last = seasons.last() else return []
+  crawled(seasons[..seasons.size - 1])
+    + last.trail.map(place => Waypoint { place, summer: seasons.size - 1 })
+}
+
 pub fn Flight.new(seasons: [Season]) -> Flight {
+  // It goes back just the way that the caterpillar came.
+  claim identical(result.route, crawled(seasons).reversed())
+
   // No footprint of any summer is left out.
   claim result.route.size == seasons.sum(season => Int(season.trail.size))
   claim every summer, season in seasons {

@@ -1,4 +1,6 @@
-import ./tundra { Spot }
+import ./caterpillar { Controls }
+import ./life { Life }
+import ./tundra { Spot, Tundra }
 
 // A straight trail of 51 footprints, 20 units apart.
 fn season(start: Vector, direction: Vector) -> Season {
@@ -33,4 +35,56 @@ test "it passes close over every footprint" {
 test "a long life still takes 45 seconds, and one with no trail doesn't fail" {
   expect Flight(List.filled(30, season(corner, Vector {}))).seconds().is_near(45.0, 1e-9)
   expect Flight([]).place(4.0) is none and Flight([]).flown(4.0).is_empty()
+}
+
+// Every five days it crawls, veers, and then rolls for a day.
+fn wandering(tick: Int) -> Controls {
+  match tick % 300 {
+    0..=219 => Controls { posture: :crawling }
+    220..=239 => Controls { steering: :left, posture: :crawling }
+    else => Controls { posture: :curled }
+  }
+}
+
+// Lives seven summers, and returns where the caterpillar was at every tick of each.
+fn wander(edit life: Life) -> List<List<Vector>> {
+  var paths = List<List<Vector>>()
+  while not life.is_moth() {
+    var path: List<Vector> = [life.summer.caterpillar.place]
+    while not life.summer.is_over() {
+      _ = life.advance(wandering(life.summer.tick))
+      path.push(life.summer.caterpillar.place)
+    }
+
+    paths.push(path)
+    life.overwinter()
+  }
+
+  paths
+}
+
+fn is_near_any(place: Vector, others: [Vector], distance: F64) -> Bool {
+  others.any(other => other.distance_to(place) < distance)
+}
+
+test "it flies over all the ground that was really crawled, and nowhere else" {
+  var life = Life(Tundra(u32(each(7, 1))))
+  paths = wander(edit life)
+  flight = Flight(life.seasons)
+  var flown = List.filled(7, List<Vector>())
+  for frame in 0..(60.0 * flight.seconds()).to_int_clamped(0, 3000) {
+    seconds = F64(frame) / 60.0
+    point = flight.flown(seconds).last() else panic("it has a route")
+    flown[point.summer].push(flight.place(seconds) else panic("it has a route"))
+  }
+
+  // The moth cuts corners, by less than three footprints.
+  for summer, path in paths {
+    expect life.seasons[summer].trail.size > 20
+    expect path.all(place => is_near_any(place, flown[summer], 66.0))
+    expect flown[summer].all(place => is_near_any(place, path, 66.0))
+  }
+
+  expect is_at(flight, 0.0, life.summer.caterpillar.place.x, life.summer.caterpillar.place.y)
+  expect is_at(flight, flight.seconds(), life.tundra.hatching.place.x, life.tundra.hatching.place.y)
 }

@@ -29,6 +29,7 @@ pub type Life {
     identical(@summer.caterpillar.spot(), checkpoint(@tundra, @seasons))
       and @summer.leaf_count() == 0
   }
+  claim identical(@summer.footprints[0], checkpoint(@tundra, @seasons).place)
 
 fn checkpoint(tundra: Tundra, seasons: [Season]) -> Spot {
   seasons.last()?.end else tundra.hatching
@@ -39,6 +40,8 @@ pub fn Life.new(take tundra: Tundra, take seasons: Seasons = []) -> Life {
   spec start = old (seasons.last()?.end else tundra.hatching)
   claim identical(result.summer.caterpillar.place, start.place)
   claim result.summer.day() == thaw_day((old tundra).land.snow_depth(start.place))
+  claim identical(result.seasons, old seasons) and identical(result.tundra.value, old tundra)
+  claim identical(result.summer.footprints, [start.place]) and result.summer.eaten.is_empty()
 
   summer = Summer(tundra, checkpoint(tundra, seasons))
   Life { tundra: Frozen.of(tundra), seasons, summer }
@@ -93,7 +96,7 @@ pub fn Life.advance(edit self, controls: Controls) -> Int? {
 
 // Sleeps through to the next thaw, if the frost has come.
 pub fn Life.overwinter(edit self) {
-  spec is_due = old @summer.is_over() and not old @is_moth()
+  spec is_due = old (@summer.tick == 70 * 60 and @seasons.size < 7)
   spec frozen_at = old @summer.caterpillar.place
   claim if not is_due { identical(self, old self) }
   claim if is_due {
@@ -102,6 +105,20 @@ pub fn Life.overwinter(edit self) {
       and @summer.day() == thaw_day(@tundra.land.snow_depth(frozen_at))
       and @summer.eaten.is_empty()
   }
+
+  // The earlier summers stay as they were, and this one joins them with the trail that it crawled.
+  spec ended = old @summer
+  spec end_spot = Spot { place: frozen_at, heading: ended.caterpillar.heading }
+  claim identical(@tundra, old @tundra)
+  claim if is_due {
+    identical(@seasons[..@seasons.size - 1], old @seasons)
+      and identical(@seasons[@seasons.size - 1].end, end_spot)
+      and @seasons[@seasons.size - 1].leaves == ended.eaten.size
+      and identical(@seasons[@seasons.size - 1].trail, ended.footprints + [frozen_at])
+  }
+
+  // The next summer's trail begins afresh.
+  claim if is_due { identical(@summer.footprints, [frozen_at]) }
 
   // No winter loses a leaf or counts one again, and it never wakes under snow.
   claim @total_leaves() == old @total_leaves()

@@ -16,8 +16,9 @@ pub type Summer {
   pub readonly tick: Tick,
   pub readonly caterpillar: Caterpillar,
   pub readonly eaten: Set<Int> = Set(),
-  footprints: List<Vector>,
+  pub readonly footprints: List<Vector>,
 }
+  claim not @footprints.is_empty()
 
 pub fn Summer.new(tundra: Tundra, start: Spot) -> Summer {
   thaw = thaw_day(tundra.land.snow_depth(start.place))
@@ -44,6 +45,15 @@ pub fn Summer.advance(edit self, controls: Controls, tundra: Tundra) -> Int? {
   // The caterpillar takes just one step, and nothing else moves it or warms it.
   claim if not old @is_over() {
     identical(@caterpillar, (old @caterpillar).advanced(controls, tundra, old @tick))
+  }
+
+  // No footprint is lost, and one is left at its head whenever that's 22 units from the last.
+  spec last_print = old @footprints[@footprints.size - 1]
+  claim if old @is_over() or last_print.distance_to(@caterpillar.place) < 22.0 {
+    identical(@footprints, old @footprints)
+  } else {
+    head = @caterpillar.place
+    identical(@footprints, old @footprints + [Vector { x: head.x.round(), y: head.y.round() }])
   }
 
   // The count goes up by one for a leaf that was still there, and at no other time.
