@@ -1,7 +1,8 @@
 // What the browser remembers between visits.
 import json { Json }
 import storage
-import ./rules/life { Seasons }
+import ./rules/life { Life, Seasons }
+import ./rules/tundra { Tundra }
 
 const first_seed = 7
 
@@ -9,12 +10,43 @@ const first_seed = 7
 pub data Checkpoint { seed: u32 = first_seed, seasons: Seasons = [] }
 pub Checkpoint is Json
 
+fn Checkpoint.of(life: Life) -> Checkpoint {
+  claim result.seed == life.tundra.seed and identical(result.seasons, life.seasons)
+
+  Checkpoint { seed: life.tundra.seed, seasons: life.seasons }
+}
+
+fn Checkpoint.restore(self) -> Life {
+  claim identical(result.tundra.value, Tundra(@seed)) and identical(result.seasons, @seasons)
+
+  Life(Tundra(@seed), seasons: @seasons)
+}
+
+// A reload during any winter wakes the caterpillar just as if the page had stayed open.
+pub proof fn reload_changes_nothing(life: Life) {
+  require identical(life.tundra.value, Tundra(life.tundra.seed))
+  require life.is_at_thaw()
+
+  spec restored = Checkpoint.of(life).restore()
+  claim identical(restored.tundra.value, life.tundra.value)
+  claim identical(restored.summer.caterpillar.spot(), life.summer.caterpillar.spot())
+  claim restored.summer.day() == life.summer.day()
+  claim restored.total_leaves() == life.total_leaves()
+}
+
 live saved = storage.slot("checkpoint", Checkpoint {})
 live record = storage.slot("most leaves", 0)
 
 // The most leaves that any moth has eaten.
 pub live best = @record.value
 
-pub fn load() -> Checkpoint { @saved.value }
-pub fn save(checkpoint: Checkpoint) { @saved.set(checkpoint) }
+pub fn load() -> Life { @saved.value.restore() }
+
+// A checkpoint holds nothing of a summer that's under way, so only a life at its thaw is saved.
+pub fn save(life: Life) {
+  proved require life.is_at_thaw()
+
+  @saved.set(Checkpoint.of(life))
+}
+
 pub fn record_moth(leaves: Int) { @record.change(it => it = max(it, leaves)) }

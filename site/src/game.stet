@@ -1,6 +1,6 @@
 // The state of the game, and what moves it from one phase to the next.
 import widgets/dialog
-import ./checkpoint { Checkpoint }
+import ./checkpoint
 import ./chimes
 import ./input
 import ./rules/calendar { tick_seconds }
@@ -16,8 +16,8 @@ const countdown_days = 5
 
 pub type Phase = title | playing | paused | freezing | winter | flight | ending
 
-pub var seed = checkpoint.load().seed
-pub var life = Life(Tundra(@seed), seasons: checkpoint.load().seasons)
+pub var life = checkpoint.load()
+pub live seed = @life.tundra.seed
 pub var phase = Phase.title
 pub var phase_seconds = 0.0
 
@@ -88,9 +88,8 @@ pub fn hatch_again() { start_life(@seed) }
 pub fn hatch_on_new_island() { start_life(u32(Random.below(1_000_000))) }
 
 fn start_life(seed: u32) {
-  @seed = seed
   @life = Life(Tundra(seed))
-  checkpoint.save(Checkpoint { seed })
+  checkpoint.save(@life)
   wake()
 }
 
@@ -123,9 +122,11 @@ fn play(seconds: F64, controls: Controls) {
 
 // The checkpoint is saved at once, though the picture of this summer stays for a moment.
 fn freeze() {
+  proved require @life.summer.is_over()
+
   var next_year = copy @life
   next_year.overwinter()
-  checkpoint.save(Checkpoint { seed: @seed, seasons: next_year.seasons })
+  checkpoint.save(next_year)
   if next_year.is_moth() { checkpoint.record_moth(next_year.total_leaves()) }
   chimes.frost()
   enter(:freezing)

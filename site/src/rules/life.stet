@@ -29,6 +29,7 @@ pub type Life {
     identical(@summer.caterpillar.spot(), checkpoint(@tundra, @seasons))
       and @summer.leaf_count() == 0
   }
+  claim if @seasons.size == summer_count { @summer.tick == first_tick_of(@summer.thaw) }
   claim identical(@summer.footprints[0], checkpoint(@tundra, @seasons).place)
 
 fn checkpoint(tundra: Tundra, seasons: [Season]) -> Spot {
@@ -48,6 +49,7 @@ pub fn Life.new(take tundra: Tundra, take seasons: Seasons = []) -> Life {
 }
 
 pub fn Life.is_moth(self) -> Bool { @seasons.size == summer_count }
+pub fn Life.is_at_thaw(self) -> Bool { @summer.tick == first_tick_of(@summer.thaw) }
 
 pub fn Life.total_leaves(self) -> Int {
   @seasons.sum(season => Int(season.leaves)) + @summer.leaf_count()

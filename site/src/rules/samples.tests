@@ -13,6 +13,7 @@ pub const sun_in_south = 1320
 
 pub fn island(height: fn(Vector) -> F64, snow: fn(Vector) -> F64) -> Tundra {
   Tundra {
+    seed: 0,
     land: Land { heights: Field(height), snow: Field(snow) },
     willows: [],
     leaves: [],

@@ -18,6 +18,8 @@ pub data Spot { place: Vector, heading: F64 }
 pub Spot is Json
 
 pub data Tundra {
+  // All the rest is made from this, so it's all that a save needs.
+  seed: u32,
   land: Land,
   willows: List<Willow>,
   // These are the leaves of all the willows. A leaf is known by its position in this list.
@@ -27,12 +29,14 @@ pub data Tundra {
 }
 
 pub fn Tundra.new(seed: u32) -> Tundra {
+  claim result.seed == seed
+
   var rng = random.new(seed)
   land = Land(seed)
   willows = plant_willows(land, edit rng)
   hatching = hatching_spot(land, willows)
   leaves = willows.flat_map(willow => willow.leaves)
-  var tundra = Tundra { land, willows, leaves, boulders: [], hatching }
+  var tundra = Tundra { seed, land, willows, leaves, boulders: [], hatching }
   for _ in 0..boulder_attempts {
     boulder = Boulder { center: anywhere(edit rng), radius: 17.0 + 28.0 * rng.float().powi(2) }
     if tundra.has_room_for(boulder) { tundra.boulders.push(boulder) }

@@ -1,0 +1,87 @@
+// What's saved at a frost, and what a reload makes of it.
+import test_tabs { BrowserTab, becomes_true, css, wait }
+import ./helpers { figures, hatch, open_game, open_saved, panel, wait_for_winter }
+import ./rules/calendar { date }
+import ./rules/caterpillar { Controls }
+import ./rules/life { Season }
+
+with test_tabs
+
+fn stored(tab: BrowserTab) -> Checkpoint {
+  text = tab.stored(:local, "checkpoint") else panic("it has been saved")
+  json.decode<Checkpoint>(text) catch _ { panic("it can be read") }
+}
+
+fn summers_in_place(count: Int) -> Seasons {
+  List.filled(count, Season { end: Tundra(7).hatching, leaves: 31, trail: [] })
+}
+
+fn hatch_on_new_island() -> BrowserTab {
+  tab = open_saved(summers_in_place(7))
+  tab.click("Continue from winter 7")
+  tab.click("Take wing")
+  tab.click("Skip")
+  tab.click("New island")
+  tab
+}
+
+// The first winter of a life, worked out without the page.
+fn after_one_summer(seed: u32, controls: Controls) -> Life {
+  var life = Life(Tundra(seed))
+  while not life.summer.is_over() { _ = life.advance(controls) }
+  life.overwinter()
+  life
+}
+
+test "a frost on a new island saves that island and the trail, and a reload wakes there" {
+  set_time_limit(180s)
+  tab = hatch_on_new_island()
+  tab.key_down("up")
+  seed = stored(tab).seed
+  expect seed != first_seed
+
+  // It reloads as the frost takes hold, before the winter's card is up.
+  expect becomes_true(80s, () => tab.count(css(".hud")) == 0)
+  tab.key_up("up")
+  tab.reload()
+  expected = after_one_summer(seed, Controls { posture: :crawling })
+  expect expected.seasons[0].leaves > 0 and expected.seasons[0].trail.size > 20
+  expect stored(tab) == Checkpoint { seed, seasons: expected.seasons }
+  tab.click("Continue from winter 1")
+  thaw = date(expected.summer.thaw)
+  expect figures(tab) == ["{expected.total_leaves()}", "{expected.snow_here()} cm", thaw]
+  tab.click("Wake on {thaw}")
+  expect panel(tab, "Calendar")[0] == thaw
+}
+
+test "a reload finds the snow of the island that was saved, and not the first island's" {
+  seasons = summers_in_place(1)
+  snow = Tundra(2).land.snow_depth(seasons[0].end.place)
+  expect (snow - 55).abs() >= 4
+  tab = open_game()
+  tab.store(:local, "checkpoint", json.encode(Checkpoint { seed: 2, seasons }))
+  tab.reload()
+  tab.click("Continue from winter 1")
+  expect figures(tab) == ["31", "{snow} cm", date((snow + 3) / 4)]
+}
+
+test "with two tabs, each keeps its own life, and the last to save is kept whole" {
+  set_time_limit(180s)
+  first = hatch()
+  second = hatch_on_new_island()
+  expect stored(first).seed != first_seed
+  second.close()
+  wait_for_winter(first)
+  expect stored(first) == Checkpoint { seed: 7, seasons: after_one_summer(7, Controls {}).seasons }
+}
+
+test "a life goes on when there's no room to save it" {
+  set_time_limit(180s)
+  tab = hatch()
+  tab.set_storage_full(true)
+  wait_for_winter(tab)
+  expect tab.stored(:local, "checkpoint") is none
+  tab.click("Wake on June 15")
+  wait(2500ms)
+  expect tab.is_visible("Summer 2 of 7") and panel(tab, "Calendar")[0] == "June 17"
+}
