@@ -3,11 +3,12 @@ import widgets/dialog
 import ./checkpoint
 import ./chimes
 import ./input
-import ./rules/calendar { tick_seconds }
+import ./rules/calendar
 import ./rules/caterpillar { Controls }
 import ./rules/flight { Flight }
 import ./rules/life { Life }
 import ./rules/summer { Bite }
+import ./rules/ticker { Ticker }
 import ./rules/tundra { Tundra }
 import ./rules/vector { Vector }
 
@@ -24,12 +25,13 @@ pub var phase_seconds = 0.0
 // The bites of the last few seconds.
 pub var bites = List<Bite>()
 
-// Time that has passed but is less than a tick, and where the caterpillar was a tick ago.
-var spare_seconds = 0.0
+var ticker = Ticker()
+
+// Where the caterpillar was a tick ago.
 var last_place: Vector? = none
 
 // A screen's frames don't line up with the ticks, so the picture goes smoothly between two of them.
-pub live drawn_place = (@last_place else @place).blend(@place, @spare_seconds / tick_seconds)
+pub live drawn_place = (@last_place else @place).blend(@place, @ticker.share())
 live place = @life.summer.caterpillar.place
 
 pub live moth_flight = Flight(if @life.is_moth() { @life.seasons[..] } else { [] })
@@ -96,18 +98,16 @@ fn start_life(seed: u32) {
 pub fn pass_time(seconds: F64, controls: Controls) {
   @phase_seconds += seconds
   match @phase {
-    :playing => play(seconds, controls)
+    :playing => play(u32((1e6 * seconds).round().to_int_clamped(0, 1_000_000)), controls)
     :freezing if @frost == 1.0 => begin_winter()
     :flight if @phase_seconds > @moth_flight.seconds() => land()
     else => {}
   }
 }
 
-fn play(seconds: F64, controls: Controls) {
+fn play(microseconds: u32, controls: Controls) {
   day_before = @life.summer.day()
-  @spare_seconds += seconds
-  while @spare_seconds >= tick_seconds {
-    @spare_seconds -= tick_seconds
+  for _ in 0..@ticker.pass(microseconds) {
     @last_place = @life.summer.caterpillar.place
     if @life.advance(controls) is some(id) { note_bite(id) }
   }

@@ -1,12 +1,51 @@
-// Pausing, saving and starting over.
+// Keeping time, pausing, saving and starting over.
 import test_tabs { role, wait }
 import ./helpers { figures, hatch, hold, leaves, open_game, open_saved, panel, snow_here }
 import ./rules/life { Season }
+import ./rules/tundra { Spot }
 
 with test_tabs
 
 // This is where the first caterpillar hatches, under 55 cm of snow.
 fn first_summer() -> Season { Season { end: Tundra(7).hatching, leaves: 31, trail: [] } }
+
+// The snow that it has reached after crawling for this many ticks, worked out without the page.
+fn snow_after(winter: Season, ticks: Int) -> Int {
+  var model = Life(Tundra(7), seasons: [winter])
+  for _ in 0..ticks { _ = model.advance(Controls { posture: :crawling }) }
+  model.snow_here()
+}
+
+test "the calendar and the crawl keep their speed at any screen's frame rate" {
+  set_time_limit(240s)
+
+  // It wakes facing a drift to the south, so the snow shows how far it has crawled.
+  winter = Season { ..first_summer(), end: Spot { place: first_summer().end.place, heading: 1.6 } }
+  (least, most) = (snow_after(winter, 118), snow_after(winter, 122))
+  expect snow_after(winter, 112) < least and most < snow_after(winter, 128)
+  tab = open_saved([winter])
+  tab.click("Continue from winter 1")
+  tab.set_frame_rate(each(30, 60, 144))
+  wait(250ms)
+  tab.click("Wake on June 15")
+  tab.key_down("up")
+  wait(1950ms)
+  expect panel(tab, "Calendar")[0] == "June 16"
+  wait(50ms)
+  tab.key_up("up")
+  wait(50ms)
+  expect panel(tab, "Calendar")[0] == "June 17"
+
+  // A frame may straddle the key's press or its release.
+  expect least <= snow_here(tab) <= most
+}
+
+test "a stall doesn't use up the summer" {
+  tab = hatch()
+  tab.set_frame_rate(1)
+  wait(10s)
+  expect panel(tab, "Calendar")[0] == "June 17"
+}
 
 test "the calendar stands still while the game is paused" {
   set_time_limit(120s)
