@@ -29,6 +29,7 @@ pub type Life {
     identical(@summer.caterpillar.spot(), checkpoint(@tundra, @seasons))
       and @summer.leaf_count() == 0
   }
+  claim every id in @summer.eaten { 0 <= id < @tundra.leaves.size }
   claim if @seasons.size == summer_count { @summer.tick == first_tick_of(@summer.thaw) }
   claim identical(@summer.footprints[0], checkpoint(@tundra, @seasons).place)
 
@@ -58,6 +59,7 @@ pub fn Life.total_leaves(self) -> Int {
 // Runs one tick, and returns the leaf that was eaten in it.
 pub fn Life.advance(edit self, controls: Controls) -> Int? {
   claim @total_leaves() == old @total_leaves() + (if result is none { 0 } else { 1 })
+  claim every id in old @summer.eaten { @summer.eaten.has(id) and result != some(id) }
   claim identical(@seasons, old @seasons) and identical(@tundra, old @tundra)
 
   // All that happens is one `Summer.advance`, so its claims hold here too.
@@ -119,6 +121,9 @@ pub fn Life.overwinter(edit self) {
       and identical(@seasons[@seasons.size - 1].trail, ended.footprints + [frozen_at])
   }
 
+  // The forecast that was showing comes true.
+  claim if is_due { @summer.thaw == thaw_day(old @snow_here()) }
+
   // The next summer's trail begins afresh.
   claim if is_due { identical(@summer.footprints, [frozen_at]) }
 
@@ -134,12 +139,22 @@ pub fn Life.overwinter(edit self) {
   @summer = Summer(@tundra, end)
 }
 
+// However it's played, a summer can't count more leaves than the island has.
+pub proof fn no_more_than_grew(life: Life) {
+  claim life.summer.leaf_count() <= life.tundra.leaves.size
+
+  pigeonhole_in_range(life.summer.eaten.items(), entry => entry.key, 0, life.tundra.leaves.size)
+}
+
 // The snow that it would lie under if it froze just where it is.
 pub fn Life.snow_here(self) -> Depth { @tundra.land.snow_depth(@summer.caterpillar.place) }
 
 // The day on which a summer that's over had begun, where the first one's index is 0.
 pub fn Life.thaw_of(self, index: Size) -> Day {
   require index <= @seasons.size
+
+  spec woke_at = if index == 0 { @tundra.hatching.place } else { @seasons[index - 1].end.place }
+  claim result == thaw_day(@tundra.land.snow_depth(woke_at))
 
   thaw_day(@tundra.land.snow_depth(checkpoint(@tundra, @seasons[..index]).place))
 }

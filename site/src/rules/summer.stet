@@ -103,6 +103,11 @@ fn Summer.leaf_to_eat(self, tundra: Tundra) -> Int? {
 }
 
 fn can_bite(eater: Caterpillar, leaf: Leaf, tundra: Tundra, tick: Tick) -> Bool {
+  // The leaf is within 25 units, and has melted out at 4 cm a day, and the eater isn't a ball.
+  spec is_near = eater.place.distance_to(leaf.place) < 25.0
+  spec has_melted_out = 60 * tundra.land.snow_depth(leaf.place) <= 4 * tick
+  claim result == (is_near and has_melted_out and eater.posture is :resting | :crawling)
+
   eater.place.distance_to(leaf.place) < bite_reach
     and eater.posture != :curled
     and not tundra.land.is_snowy(leaf.place, tick)
