@@ -52,6 +52,8 @@ pub fn Caterpillar.broadside(self, tick: Tick) -> F64 {
 }
 
 pub fn Caterpillar.exposure(self, tundra: Tundra, tick: Tick) -> Exposure {
+  claim result.posture == @posture and result.is_on_snow == tundra.land.is_snowy(@place, tick)
+
   // Even end-on, its head catches a little.
   caught = (0.1 + 0.9 * @broadside(tick)) * sun.light(tundra, @place, tick)
   Exposure {
@@ -73,6 +75,9 @@ pub fn Caterpillar.advance(edit self, controls: Controls, tundra: Tundra, tick: 
 
   claim if controls.posture == :resting { identical(@place, old @place) }
   claim if tundra.land.is_dry(old @place) { tundra.land.is_dry(@place) }
+
+  // Uncurling ends a roll, so no speed is kept for later.
+  claim if controls.posture != :curled { identical(@rolling, Vector {}) }
 
   // It warms or cools once, by what it feels where the step ends.
   claim @posture == controls.posture

@@ -35,6 +35,22 @@ test "basking broadside warms it, and basking end-on hardly does" {
   expect facing_east().after(240, Controls {}, bare_plain(), sun: sun_in_east).warmth <= 5000
 }
 
+test "it catches the sun by how it lies, and by the shade that it's in" {
+  var shady = bare_plain()
+  shady.boulders.push(Boulder { center: middle + Vector { y: 60.0 }, radius: 30.0 })
+  ball = facing_east().after(1, curl_up, bare_plain())
+  expect facing_east().exposure(bare_plain(), sun_in_south).sunshine == 100
+  expect facing_east().exposure(bare_plain(), sun_in_east).sunshine == 10
+  expect facing_east().exposure(shady, sun_in_south).sunshine == 15
+  expect ball.exposure(bare_plain(), each(sun_in_east, sun_in_south)).sunshine == 37
+}
+
+test "on level ground, a step is the same length whichever way it faces" (heat: Warmth, turn: i8) {
+  start = Caterpillar { ..Caterpillar(Spot { place: middle, heading: F64(turn) }), warmth: heat }
+  moved = start.after(1, crawl, bare_plain()).place - middle
+  expect (60.0 * moved.x.hypot(moved.y)).is_near(20.0 + F64(heat) / 200.0, 1e-6)
+}
+
 test "stopping to bask first gets it further than crawling cold" {
   tundra = bare_plain()
   rested = facing_east().after(120, Controls {}, tundra).after(480, crawl, tundra)
@@ -63,6 +79,12 @@ test "curled up, it rolls downhill faster than it can crawl, and stops when it u
   expect ball.after(30, Controls {}, slope).place == ball.place
 }
 
+test "a cold ball rolls just as a warm one does" {
+  slope = island(place => 500.0 - 0.15 * place.y, _ => 0.0)
+  (cold, warm) = (facing_east(0), facing_east(32_000))
+  expect cold.after(120, curl_up, slope).place == warm.after(120, curl_up, slope).place
+}
+
 test "a ball stays put on level ground" {
   expect facing_east().after(120, curl_up, bare_plain()).place == middle
 }
@@ -78,4 +100,27 @@ test "a ball bounces off a boulder, and never passes through" {
   }
 
   expect has_bounced
+}
+
+test "a shore or a boulder never hurries a crawl, and never traps it" {
+  tundra = Tundra(u32(each(7, 1, 2)))
+  var turned_aside = 0
+  for way in 0..12 {
+    var body = Caterpillar(Spot { place: tundra.hatching.place, heading: pi * F64(way) / 6.0 })
+    for tick in 0..4200 {
+      (start, full_step) = (copy body.place, (20.0 + F64(body.warmth) / 200.0) / 60.0)
+      body.advance(crawl, tundra, tick)
+      moved = start.distance_to(body.place)
+      if not moved.is_near(full_step, 1e-6) { turned_aside += 1 }
+
+      // A shore nudges it inland by a fifth of a unit.
+      expect moved <= full_step + 0.2
+      expect tundra.boulders.all(boulder => boulder.center.distance_to(body.place) > boulder.radius)
+    }
+
+    home = Controls { steering: :toward(tundra.hatching.place), posture: :crawling }
+    expect body.after(180, home, tundra).place.distance_to(body.place) > 20.0
+  }
+
+  expect turned_aside > 1000
 }

@@ -48,3 +48,8 @@ test "a plane reads back exactly, between the corners too" {
   expect plane.slope(Vector { x: 105.0, y: 30.0 }) == Vector { x: 2.0, y: -1.0 }
   expect plane.at(Vector { x: -500.0, y: 30.0 }) == -30.0
 }
+
+test "a twisted slope reads back too, which takes all four corners" (x: u16, y: u16) {
+  place = Vector { x: F64(x) / 16.0, y: F64(y) / 22.0 }
+  expect Field(it => it.x * it.y).at(place).is_near(place.x * place.y, 1e-6)
+}

@@ -1,4 +1,5 @@
 import ./field { columns, corner, rows }
+import ./samples { island, middle }
 
 fn dry_corners(land: Land) -> List<Vector> {
   corners = List.filled_by(columns * rows, i => corner(i % columns, i / columns))
@@ -33,3 +34,16 @@ test "ridges are nearly bare, and drifts run from nothing to the deepest" {
 }
 
 test "a seed always gives the same island" { expect Land(7) == Land(7) and Land(7) != Land(8) }
+
+test "the snow's depth is that of the very spot, rounded up, and from 0 to 140 cm" {
+  land = island(_ => 50.0, place => (place.x - middle.x) + 2.0 * (place.y - middle.y)).land
+  (x, y, depth) = each(
+    (-5.0, 0.0, 0),
+    (0.0, 0.0, 0),
+    (0.25, 0.0, 1),
+    (10.0, 0.0, 10),
+    (10.25, 15.0, 41),
+    (500.0, 0.0, 140),
+  )
+  expect land.snow_depth(middle + Vector { x, y }) == depth
+}

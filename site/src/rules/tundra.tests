@@ -9,6 +9,21 @@ test "every island has plenty of willows, and a dry place to hatch beside one" {
   expect tundra.willows.any(willow => willow.root.distance_to(start) < 300.0)
 }
 
+test "no boulder covers a leaf, or closes the way past a shore or another boulder" {
+  tundra = Tundra(u32(each(0..8)))
+  expect tundra.leaves.all(leaf => tundra.land.is_dry(leaf.place))
+  for i, boulder in tundra.boulders {
+    (center, clearance) = (boulder.center, boulder.clearance())
+    expect tundra.leaves.all(leaf => leaf.place.distance_to(center) > clearance)
+    expect tundra.boulders[..i].all(
+      it => it.center.distance_to(center) > it.clearance() + clearance
+    )
+    for step in 0..63 {
+      expect tundra.land.is_dry(center + Vector.toward(0.1 * F64(step)) * clearance)
+    }
+  }
+}
+
 test "open ground doesn't turn a body aside" {
   step = middle + Vector { x: 3.0, y: 1.0 }
   expect bare_plain().settle(middle, step) == step
