@@ -76,7 +76,7 @@ fn nearest_shelter(life: Life, wintering: Wintering) -> Vector? {
   )
 }
 
-test "basking pays, and so does freezing where the snow is thin" {
+test "basking beats never basking, and heading for thin snow beats heading for a deep drift" {
   seed = u32(each(7, 1, 2))
   wise = sensible_life(seed).total_leaves()
   hasty = Player { basks: false, wintering: :on_a_ridge }.live_life(seed).total_leaves()
