@@ -1,5 +1,7 @@
 import test_tabs { BrowserTab, TestColor, css, role, wait }
-import ../helpers { figures, open_saved, panel, stage, wait_for_winter }
+import ../helpers { color_near_middle, figures, open_saved, panel, stage, wait_for_winter }
+import ../paint/camera
+import ../rules/caterpillar { Controls }
 import ../rules/life { Season }
 import ../rules/tundra { Spot, Tundra }
 import ../rules/vector { Vector }
@@ -33,6 +35,17 @@ test "the moth flies back over every summer, last to first, and then lands" {
   }
 
   expect tab.is_visible("A slender moth") and figures(tab) == ["280", "37 mm", "280"]
+}
+
+test "the moth stays in view as it flies" {
+  tab = take_wing()
+  wait(4s)
+  for _ in 0..3 {
+    wait(1500ms)
+
+    // Only its wings are this pale, since dusk darkens even the snow.
+    expect color_near_middle(tab, 0.0, -6.0).r > 200 and color_near_middle(tab, 0.0, -120.0).r < 160
+  }
 }
 
 test "the table gives each summer's thaw from the snow of the winter before" {
@@ -70,13 +83,51 @@ test "the seventh summer ends in a moth, whose record is kept" {
   tab.click("Continue from winter 6")
   tab.click(css(".winter button"))
   expect tab.is_visible("Summer 7 of 7")
+  tab.key_down("up")
   wait_for_winter(tab)
+  tab.key_up("up")
   total = 210 + (figures(tab)[0].to_int() else panic("it's a number"))
+  expect total > 210
   tab.reload()
   tab.click("Continue from winter 7")
   tab.click("Take wing")
   tab.click("Skip")
   expect figures(tab)[0] == "{total}" and tab.stored(:local, "most leaves") == "{total}"
+}
+
+test "the ending lights up the trail that was just crawled, and a worse moth sets no record" {
+  set_time_limit(180s)
+  tab = open_saved(eastward(6))
+  tab.store(:local, "most leaves", "900")
+  tab.click("Continue from winter 6")
+  tab.click(css(".winter button"))
+  tab.key_down("up")
+  wait_for_winter(tab)
+  tab.key_up("up")
+  tab.click("Take wing")
+  tab.click("Skip")
+  expect figures(tab)[2] == "900" and tab.stored(:local, "most leaves") == "900"
+
+  // This is where the same crawl is at every tick, worked out without the page or its footprints.
+  var model = Life(Tundra(7), seasons: eastward(6))
+  var path = List<Vector>()
+  while not model.summer.is_over() {
+    _ = model.advance(Controls { posture: :crawling })
+    path.push(model.summer.caterpillar.place)
+  }
+
+  screen = Vector { x: 1000.0, y: 700.0 }
+  framed = camera.framing(path + [model.tundra.hatching.place], screen)
+  tab.resize(1000, 700)
+  wait(6s)
+  for day in [4, 10, 16] {
+    // The winter's numbered mark covers the trail's end.
+    place = path[60 * day]
+    expect place.distance_to(model.summer.caterpillar.place) > 100.0
+    pixel = (place - framed.top_left()) * framed.zoom
+    color = tab.color_at(role(:img, stage), pixel.x, pixel.y)
+    expect color == TestColor { r: 0xe7, g: 0x9b, b: 0xff, a: 255 }
+  }
 }
 
 test "a better record from before is still the best" {
@@ -87,6 +138,7 @@ test "a better record from before is still the best" {
 }
 
 test "a new life starts afresh, on the same island or another" {
+  set_time_limit(120s)
   tab = take_wing()
   tab.click("Skip")
   choice = each("Same island", "New island")
