@@ -52,6 +52,20 @@ test "crawling into the willow ahead eats some of it" {
   expect leaves(tab) >= 3 and panel(tab, "Leaves")[1] == "{leaves(tab)} in all"
 }
 
+test "the letters steer and curl as the arrows do" {
+  set_time_limit(120s)
+  tab = hatch()
+
+  // As above, a turn to the left brings it broadside, and one to the right faces the sun.
+  key = each("a", "d")
+  hold(tab, key, 250ms)
+  wait(2s)
+  expect if key == "a" { degrees(tab) >= 18 } else { degrees(tab) <= 10 }
+  tab.key_down(if key == "a" { "s" } else { "down" })
+  wait(500ms)
+  expect tab.attribute("Hold to curl", "aria-pressed") == "true"
+}
+
 test "a press far away crawls there, and one close by only turns" {
   tab = hatch()
 

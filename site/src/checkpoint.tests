@@ -1,6 +1,8 @@
 // What's saved at a frost, and what a reload makes of it.
-import test_tabs { BrowserTab, becomes_true, css, wait }
-import ./helpers { figures, hatch, open_game, open_saved, panel, wait_for_winter }
+import test_tabs { BrowserTab, TestColor, becomes_true, css, wait }
+import ./helpers {
+  color_near_middle, figures, hatch, open_game, open_saved, panel, wait_for_winter,
+}
 import ./rules/calendar { date }
 import ./rules/caterpillar { Controls }
 import ./rules/life { Season }
@@ -23,6 +25,10 @@ fn hatch_on_new_island() -> BrowserTab {
   tab.click("Skip")
   tab.click("New island")
   tab
+}
+
+fn ground_colors(tab: BrowserTab) -> List<TestColor> {
+  [(-100.0, -60.0), (-100.0, 60.0), (0.0, 90.0)].map(((x, y)) => color_near_middle(tab, x, y))
 }
 
 // The first winter of a life, worked out without the page.
@@ -52,6 +58,17 @@ test "a frost on a new island saves that island and the trail, and a reload wake
   expect figures(tab) == ["{expected.total_leaves()}", "{expected.snow_here()} cm", thaw]
   tab.click("Wake on {thaw}")
   expect panel(tab, "Calendar")[0] == thaw
+}
+
+test "a new island looks the same before and after a reload" {
+  set_time_limit(120s)
+  tab = hatch_on_new_island()
+  wait(5s)
+  before = ground_colors(tab)
+  tab.reload()
+  tab.click("Hatch")
+  wait(5s)
+  expect ground_colors(tab) == before
 }
 
 test "a reload finds the snow of the island that was saved, and not the first island's" {

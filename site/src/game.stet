@@ -34,6 +34,9 @@ var last_place: Vector? = none
 pub live drawn_place = (@last_place else @place).blend(@place, @ticker.share())
 live place = @life.summer.caterpillar.place
 
+// It's drawn within a tick of where it is, and even a ball doesn't roll this far in one.
+tested claim if @phase == :playing { @drawn_place.distance_to(@place) < 50.0 }
+
 pub live moth_flight = Flight(if @life.is_moth() { @life.seasons[..] } else { [] })
 
 // From 0 to 1, as the frost takes hold at the end of a summer.

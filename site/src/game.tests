@@ -106,6 +106,21 @@ test "starting over asks first" {
   expect tab.is_visible("Hatch")
 }
 
+test "starting over from a pause asks first too" {
+  tab = open_saved([first_summer()])
+  saved = tab.stored(:local, "checkpoint")
+  tab.click("Continue from winter 1")
+  tab.click("Wake on June 15")
+  tab.click("Pause")
+  tab.click("Start over")
+  tab.click("Cancel")
+  expect tab.is_visible("Summer 2 of 7") and tab.stored(:local, "checkpoint") == saved
+  tab.click("Start over")
+  tab.click("Hatch again")
+  wait(1500ms)
+  expect tab.is_visible("Summer 1 of 7") and panel(tab, "Calendar")[0] == "June 16"
+}
+
 test "a checkpoint that can't be read gives a new life" {
   tab = open_game()
   tab.store(:local, "checkpoint", `{"seed": -1, "seasons": 3}`)

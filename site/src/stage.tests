@@ -1,7 +1,8 @@
 // What the canvas shows, and the gestures that are made on it.
 import test_tabs { BrowserTab, TestColor, css, open_blank_tab, role, wait }
 import ./helpers { color_near_middle, hatch, hold, leaves, open_saved, snow_here }
-import ./rules/life { Season }
+import ./rules/caterpillar { Controls }
+import ./rules/life { Life, Season }
 import ./rules/tundra { Spot, Tundra }
 
 with test_tabs
@@ -36,6 +37,29 @@ test "the leaves that are drawn are the ones that haven't been counted" {
     is_drawn = is_leaf_green(color_at_offset(tab, leaf.place - place))
     expect is_drawn == (leaf.place.distance_to(place) >= 25.0)
   }
+}
+
+test "a leaf that's been eaten stays gone from the picture, after the caterpillar has moved on" {
+  var model = Life(Tundra(7))
+  for _ in 0..60 * 7 { _ = model.advance(Controls { posture: :crawling }) }
+  tab = hatch()
+  hold(tab, "up", 7s)
+  wait(3s)
+  for _ in 0..60 * 3 { _ = model.advance(Controls {}) }
+  expect leaves(tab) == model.summer.leaf_count()
+
+  // These are on the screen, and hidden by neither snow, the caterpillar nor its sundial.
+  var gone = 0, left = 0
+  for id, leaf in model.tundra.leaves {
+    offset = leaf.place - model.summer.caterpillar.place
+    is_buried = model.tundra.land.is_snowy(leaf.place, model.summer.tick)
+    if is_buried or not (95.0 < offset.length() < 300.0) { continue }
+    is_eaten = model.summer.eaten.has(id)
+    expect is_leaf_green(color_at_offset(tab, offset)) == not is_eaten
+    if is_eaten { gone += 1 } else { left += 1 }
+  }
+
+  expect gone >= 2 and left >= 2
 }
 
 test "snow is drawn until the day that it melts" {
