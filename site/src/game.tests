@@ -111,6 +111,7 @@ test "starting over from a pause asks first too" {
   saved = tab.stored(:local, "checkpoint")
   tab.click("Continue from winter 1")
   tab.click("Wake on June 15")
+  hold(tab, "up", 3s)
   tab.click("Pause")
   tab.click("Start over")
   tab.click("Cancel")

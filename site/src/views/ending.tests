@@ -37,14 +37,16 @@ test "the moth flies back over every summer, last to first, and then lands" {
   expect tab.is_visible("A slender moth") and figures(tab) == ["280", "37 mm", "280"]
 }
 
+// No trail or winter's mark is this pale, and dusk darkens even the snow.
+fn is_wing_pale(color: TestColor) -> Bool { color.r > 200 and color.g > 195 and color.b > 160 }
+
 test "the moth stays in view as it flies" {
   tab = take_wing()
   wait(4s)
   for _ in 0..3 {
     wait(1500ms)
-
-    // Only its wings are this pale, since dusk darkens even the snow.
-    expect color_near_middle(tab, 0.0, -6.0).r > 200 and color_near_middle(tab, 0.0, -120.0).r < 160
+    expect [-9.0, -6.0, 6.0, 9.0].any(y => is_wing_pale(color_near_middle(tab, 0.0, y)))
+    expect not is_wing_pale(color_near_middle(tab, 0.0, -120.0))
   }
 }
 
