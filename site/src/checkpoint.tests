@@ -102,3 +102,16 @@ test "a life goes on when there's no room to save it" {
   wait(2500ms)
   expect tab.is_visible("Summer 2 of 7") and panel(tab, "Calendar")[0] == "June 17"
 }
+
+test "a tab that was left open doesn't wipe out the winters that another has saved since" {
+  set_time_limit(180s)
+  forgotten = open_game()
+  open_saved(summers_in_place(5)).close()
+
+  // Enter takes it through each card, into a summer.
+  forgotten.press("enter")
+  forgotten.press("enter")
+  wait_for_winter(forgotten)
+  seasons = stored(forgotten).seasons
+  expect seasons.size == 6 and seasons.starts_with(summers_in_place(5))
+}
