@@ -42,6 +42,11 @@ pub live best = @record.value
 
 pub fn load() -> Life { @saved.value.restore() }
 
+// Whether the browser holds something other than this life, which saving it would wipe out.
+pub fn holds_another(life: Life) -> Bool {
+  not @saved.has_failed and @saved.found is some(found) and found != Checkpoint.of(life)
+}
+
 // A checkpoint holds nothing of a summer that's under way, so only a life at its thaw is saved.
 pub fn save(life: Life) {
   proved require life.is_at_thaw()

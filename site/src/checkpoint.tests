@@ -3,6 +3,7 @@ import test_tabs { BrowserTab, TestColor, becomes_true, css, wait }
 import ./helpers {
   color_near_middle, figures, hatch, open_game, open_saved, panel, wait_for_winter,
 }
+import ./game { Phase }
 import ./rules/calendar { date }
 import ./rules/caterpillar { Controls }
 import ./rules/life { Season }
@@ -114,4 +115,32 @@ test "a tab that was left open doesn't wipe out the winters that another has sav
   wait_for_winter(forgotten)
   seasons = stored(forgotten).seasons
   expect seasons.size == 6 and seasons.starts_with(summers_in_place(5))
+}
+
+fn open_in(phase: Phase) -> BrowserTab {
+  tab = open_saved(summers_in_place(if phase is :flight | :ending { 7 } else { 1 }))
+  if phase != :title { tab.click(css(".title .primary")) }
+  if phase is not :title | :winter { tab.click(css(".winter button")) }
+  match phase {
+    :paused => tab.click("Pause")
+    :freezing => expect becomes_true(80s, () => tab.count(css(".hud")) == 0)
+    :ending => tab.click("Skip")
+    :title | :winter | :playing | :flight => {}
+  }
+
+  tab
+}
+
+test "whatever a tab is doing, it takes up the life that another tab saves" {
+  set_time_limit(180s)
+  tab = open_in(each(Phase.all))
+  newer = Checkpoint { seed: 2, seasons: summers_in_place(3) }
+  tab.store(:local, "checkpoint", json.encode(newer))
+  wait(4s)
+  tab.click("Continue from winter 3")
+  snow = Tundra(2).land.snow_depth(newer.seasons[2].end.place)
+  expect figures(tab) == ["31", "{snow} cm", date((snow + 3) / 4)]
+  tab.click(css(".winter button"))
+  expect tab.is_visible("Summer 4 of 7") and panel(tab, "Leaves") == ["0", "93 in all"]
+  expect stored(tab) == newer
 }

@@ -22,6 +22,10 @@ pub live seed = @life.tundra.seed
 pub var phase = Phase.title
 pub var phase_seconds = 0.0
 
+// Every tab plays the life that's saved, so none can save over winters that it hasn't seen. The
+// save is only ahead while the frost takes hold.
+tested claim if @phase != :freezing { not checkpoint.holds_another(@life) }
+
 // The bites of the last few seconds.
 pub var bites = List<Bite>()
 
