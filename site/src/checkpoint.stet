@@ -34,13 +34,29 @@ pub proof fn reload_changes_nothing(life: Life) {
   claim restored.total_leaves() == life.total_leaves()
 }
 
-live saved = storage.slot("checkpoint", Checkpoint {})
+// How many times another tab has saved.
+pub var outside_saves = 0
+
+live saved = storage.slot("checkpoint", Checkpoint {}, on.outside_change: note_outside_change())
 live record = storage.slot("most leaves", 0)
 
 // The most leaves that any moth has eaten.
 pub live best = @record.value
 
 pub fn load() -> Life { @saved.value.restore() }
+
+// A save that's been erased or spoiled holds no life to take up.
+fn note_outside_change() {
+  if @saved.found is not none { @outside_saves += 1 }
+}
+
+// A tab that the browser put to sleep may not have heard of another's save.
+task catch_up_when_shown {
+  loop {
+    await Window.wait_for(["visibilitychange"])
+    @saved.read_again()
+  }
+}
 
 // Whether the browser holds something other than this life, which saving it would wipe out.
 pub fn holds_another(life: Life) -> Bool {
@@ -51,7 +67,9 @@ pub fn holds_another(life: Life) -> Bool {
 pub fn save(life: Life) {
   proved require life.is_at_thaw()
 
-  @saved.set(Checkpoint.of(life))
+  // After a failed save, a slot takes no other tab's value, and only `change` won't erase one.
+  checkpoint = Checkpoint.of(life)
+  @saved.change(it => it = copy checkpoint)
 }
 
 pub fn record_moth(leaves: Int) { @record.change(it => it = max(it, leaves)) }

@@ -83,14 +83,16 @@ test "a reload finds the snow of the island that was saved, and not the first is
   expect figures(tab) == ["31", "{snow} cm", date((snow + 3) / 4)]
 }
 
-test "with two tabs, each keeps its own life, and the last to save is kept whole" {
+test "with two tabs, a life that one of them hatches goes on in the other, and is saved whole" {
   set_time_limit(180s)
   first = hatch()
   second = hatch_on_new_island()
-  expect stored(first).seed != first_seed
+  seed = stored(first).seed
+  expect seed != first_seed
   second.close()
+  first.click("Hatch")
   wait_for_winter(first)
-  expect stored(first) == Checkpoint { seed: 7, seasons: after_one_summer(7, Controls {}).seasons }
+  expect stored(first) == Checkpoint { seed, seasons: after_one_summer(seed, Controls {}).seasons }
 }
 
 test "a life goes on when there's no room to save it" {
@@ -99,6 +101,8 @@ test "a life goes on when there's no room to save it" {
   tab.set_storage_full(true)
   wait_for_winter(tab)
   expect tab.stored(:local, "checkpoint") is none
+  tab.hide()
+  tab.show()
   tab.click("Wake on June 15")
   wait(2500ms)
   expect tab.is_visible("Summer 2 of 7") and panel(tab, "Calendar")[0] == "June 17"
@@ -143,4 +147,51 @@ test "whatever a tab is doing, it takes up the life that another tab saves" {
   tab.click(css(".winter button"))
   expect tab.is_visible("Summer 4 of 7") and panel(tab, "Leaves") == ["0", "93 in all"]
   expect stored(tab) == newer
+}
+
+test "a tab that slept through another's save takes it up on waking" {
+  tab = open_in(:playing)
+  tab.hide()
+  newer = Checkpoint { seasons: summers_in_place(3) }
+  tab.store(:local, "checkpoint", json.encode(newer), is_heard: false)
+  tab.show()
+  expect tab.is_visible("Continue from winter 3")
+}
+
+test "a question about starting over goes when the life that it was about does" {
+  tab = open_in(:paused)
+  tab.click("Start over")
+  expect tab.is_visible("Hatch again")
+  tab.store(:local, "checkpoint", json.encode(Checkpoint { seasons: summers_in_place(3) }))
+  wait(1s)
+  expect tab.is_visible("Continue from winter 3") and not tab.is_visible("Hatch again")
+}
+
+test "a life goes on when its save is erased or spoiled, and the next frost saves it again" {
+  set_time_limit(180s)
+  tab = open_in(:playing)
+  tab.store(:local, "checkpoint", each(none, some("spoiled")))
+  wait_for_winter(tab)
+  expect tab.is_visible("Winter 2 of 7") and stored(tab).seasons.size == 2
+}
+
+test "an unsaved life is saved once there's room, unless that would wipe out another tab's" {
+  set_time_limit(180s)
+  tab = open_in(:paused)
+  tab.set_storage_full(true)
+  tab.click("Start over")
+  tab.click("Hatch again")
+
+  // It isn't traded for the older life that's still saved.
+  tab.hide()
+  tab.show()
+  tab.click("Resume")
+  expect stored(tab).seasons.size == 1 and tab.is_visible("Summer 1 of 7")
+  tab.set_storage_full(false)
+  has_other_saved = each(false, true)
+  newer = Checkpoint { seasons: summers_in_place(3) }
+  if has_other_saved { tab.store(:local, "checkpoint", json.encode(newer)) }
+  wait_for_winter(tab)
+  own = Checkpoint { seasons: after_one_summer(7, Controls {}).seasons }
+  expect stored(tab) == if has_other_saved { newer } else { own }
 }

@@ -102,6 +102,18 @@ fn start_life(seed: u32) {
   wake()
 }
 
+// The browser keeps one life, so when another tab has saved, this one goes on from there.
+task follow_checkpoint {
+  run while checkpoint.outside_saves > 0
+  restart on checkpoint.outside_saves
+
+  ask_to_start_over.stop()
+  @life = checkpoint.load()
+  @bites.clear()
+  @last_place = none
+  enter(:title)
+}
+
 pub fn pass_time(seconds: F64, controls: Controls) {
   @phase_seconds += seconds
   match @phase {
