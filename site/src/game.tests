@@ -161,3 +161,12 @@ test "a key that's let go in another window doesn't stick" {
   wait(4s)
   expect snow_here(tab) == 55 and leaves(tab) == 0
 }
+
+test "Escape pauses even if it's held long enough to repeat" {
+  tab = hatch()
+  tab.key_down("escape")
+  tab.key_repeat("escape")
+  tab.key_up("escape")
+  wait(3s)
+  expect panel(tab, "Calendar")[0] == "June 15"
+}
