@@ -1,5 +1,5 @@
 // Keeping time, pausing, saving and starting over.
-import test_tabs { role, wait }
+import test_tabs { BrowserTab, css, role, wait }
 import ./helpers { figures, hatch, hold, leaves, open_game, open_saved, panel, snow_here }
 import ./rules/life { Season }
 import ./rules/tundra { Spot }
@@ -169,4 +169,37 @@ test "Escape pauses even if it's held long enough to repeat" {
   tab.key_up("escape")
   wait(3s)
   expect panel(tab, "Calendar")[0] == "June 15"
+}
+
+fn is_paused(tab: BrowserTab) -> Bool { tab.count(role(:dialog, "Paused")) == 1 }
+
+// The wait keeps the next click from counting as the second half of a double one.
+fn click_pause_or_resume(tab: BrowserTab) {
+  tab.click(if is_paused(tab) { "Resume" } else { "Pause" })
+  wait(600ms)
+}
+
+fn switches(tab: BrowserTab) -> (Bool, Text?) {
+  (is_paused(tab), tab.attribute(css("[aria-label=Mute]"), "aria-pressed"))
+}
+
+test "a key that's held counts as one press, even if the game is paused or resumed meanwhile" {
+  set_time_limit(120s)
+  tab = hatch()
+  key = each("escape", "p", "m", "space", "enter")
+  for (starts_paused, clicks) in [(false, false), (false, true), (true, false), (true, true)] {
+    if is_paused(tab) != starts_paused { click_pause_or_resume(tab) }
+    tab.key_down(key)
+    if clicks { click_pause_or_resume(tab) }
+    (was_paused, muted) = switches(tab)
+    for _ in 0..3 {
+      tab.key_repeat(key)
+      expect switches(tab) == (was_paused, muted)
+    }
+
+    // A fresh press of Space works a button as it's let go.
+    presses_resume = key == "space" and starts_paused and not clicks
+    tab.key_up(key)
+    expect switches(tab) == (was_paused and not presses_resume, muted)
+  }
 }
