@@ -29,12 +29,12 @@ task pause_when_left {
 
 fn press_key(event: KeyEvent) {
   if game.phase != :playing {
-    // Space may still be down from a last roll, and mustn't press the winter's button.
-    if event.repeat and event.key == " " { event.prevent_default() }
+    input.ignore_if_held_over(event)
     return
   }
 
   match @listener.press(event, commands) {
+    some(_) if event.repeat => {}
     some(:pause) => game.pause()
     some(:mute) => chimes.toggle()
     none => input.key_down(event)

@@ -203,3 +203,13 @@ test "a key that's held counts as one press, even if the game is paused or resum
     expect switches(tab) == (was_paused and not presses_resume, muted)
   }
 }
+
+test "a Space that's still held doesn't agree to start over" {
+  tab = open_saved([first_summer()])
+  saved = tab.stored(:local, "checkpoint")
+  tab.key_down("space")
+  tab.click("Start over")
+  tab.key_repeat("space")
+  tab.key_up("space")
+  expect tab.is_visible("Continue from winter 1") and tab.stored(:local, "checkpoint") == saved
+}

@@ -31,6 +31,12 @@ pub fn key_down(event: KeyEvent) {
 
 pub fn key_up(event: KeyEvent) { @held_keys.swap_remove(event.code) }
 
+// A key may still be down from before a card or a dialog came up, as Space is from a last roll, and
+// mustn't press its button or close it.
+pub fn ignore_if_held_over(event: KeyEvent) {
+  if event.repeat and event.key is " " | "Escape" { event.prevent_default() }
+}
+
 pub fn pointer_down(event: PointerEvent) {
   if event.button == 0 {
     @press = Press { pointer_id: event.id, pixel: Vector { x: event.x, y: event.y } }

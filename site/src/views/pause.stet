@@ -1,9 +1,10 @@
 import widgets/dialog
 import ../game
+import ../input
 import ./help { Help }
 
 pub view PauseDialog() {
-  <dialog.Dialog aria-label="Paused" on.close={game.resume()}>
+  <dialog.Dialog aria-label="Paused" on.close={game.resume()} on.keydown={input.ignore_if_held_over(event)}>
     <div class="stack">
       <h1>"Paused"</h1>
       <Help/>
