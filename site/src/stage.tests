@@ -99,6 +99,16 @@ test "a finger leads it, until the touch is interrupted" {
   expect snow_here(tab) == stopped_at
 }
 
+test "a finger goes on leading it after another has brushed the screen" {
+  tab = hatch()
+  wait(2s)
+  tab.finger_down(role(:img, helpers.stage), 400.0, 220.0)
+  tab.finger_down(role(:img, helpers.stage), 220.0, 60.0, finger: 2)
+  tab.finger_up(finger: 2)
+  wait(3s)
+  expect leaves(tab) > 0
+}
+
 test "random clicks and keys break nothing" {
   set_time_limit(120s)
   tab = hatch()
