@@ -1,6 +1,7 @@
 // Turns keys, a mouse or a finger into the caterpillar's controls.
 import ./paint/camera { Camera }
 import ./rules/caterpillar { Controls, Steering }
+import ./rules/presses { Presses }
 import ./rules/vector { Vector }
 
 // A press this near its head, in map units, turns the caterpillar without moving it.
@@ -17,11 +18,9 @@ table move_for(code: Str) -> Move? {
   else                             => none
 }
 
-data Press { pointer_id: Int, pixel: Vector }
-
 var held_keys = Set<Text>()
-var press: Press? = none
-var is_curl_button_held = false
+var on_stage = Presses()
+var on_curl_button = Presses()
 
 pub fn key_down(event: KeyEvent) {
   if move_for(event.code) is none or event.ctrl or event.meta or event.alt { return }
@@ -37,36 +36,30 @@ pub fn ignore_if_held_over(event: KeyEvent) {
   if event.repeat and event.key is " " | "Escape" { event.prevent_default() }
 }
 
+fn pixel_of(event: PointerEvent) -> Vector { Vector { x: event.x, y: event.y } }
+
 pub fn pointer_down(event: PointerEvent) {
-  if event.button == 0 {
-    @press = Press { pointer_id: event.id, pixel: Vector { x: event.x, y: event.y } }
-  }
+  if event.button == 0 { @on_stage.press(event.id, pixel_of(event)) }
 }
 
-pub fn pointer_move(event: PointerEvent) {
-  if @press?.pointer_id == event.id {
-    @press = Press { pointer_id: event.id, pixel: Vector { x: event.x, y: event.y } }
-  }
-}
+pub fn pointer_move(event: PointerEvent) { @on_stage.move(event.id, pixel_of(event)) }
+pub fn pointer_up(event: PointerEvent) { @on_stage.lift(event.id) }
 
-pub fn pointer_up(event: PointerEvent) {
-  if @press?.pointer_id == event.id { @press = none }
-}
-
-pub fn hold_curl_button(is_down: Bool) { @is_curl_button_held = is_down }
+pub fn press_curl_button(event: PointerEvent) { @on_curl_button.press(event.id, pixel_of(event)) }
+pub fn release_curl_button(event: PointerEvent) { @on_curl_button.lift(event.id) }
 
 pub fn release_all() {
-  @is_curl_button_held = false
   @held_keys = Set<Text>()
-  @press = none
+  @on_stage = Presses()
+  @on_curl_button = Presses()
 }
 
 fn is_held(move: Move) -> Bool { @held_keys.any(code => move_for(code) == some(move)) }
 
 pub fn controls(camera: Camera, head: Vector) -> Controls {
-  if is_held(:curl) or @is_curl_button_held { return Controls { posture: :curled } }
-  if @press is some(press) {
-    target = camera.to_map(press.pixel)
+  if is_held(:curl) or @on_curl_button.latest() is not none { return Controls { posture: :curled } }
+  if @on_stage.latest() is some(pixel) {
+    target = camera.to_map(pixel)
     is_near = target.distance_to(head) < turning_circle
     return Controls {
       steering: :toward(target),

@@ -104,10 +104,10 @@ view CurlButton() {
     class="plain panel curl"
     tabindex="-1"
     aria-pressed={game.life.summer.caterpillar.posture == :curled}
-    on.pointerdown={input.hold_curl_button(true)}
-    on.pointerup={input.hold_curl_button(false)}
-    on.pointercancel={input.hold_curl_button(false)}
-    on.pointerleave={input.hold_curl_button(false)}
+    on.pointerdown={input.press_curl_button(event)}
+    on.pointerup={input.release_curl_button(event)}
+    on.pointercancel={input.release_curl_button(event)}
+    on.pointerleave={input.release_curl_button(event)}
     on.contextmenu.prevent={}
   >
     <Icon name={icons.shell}/>

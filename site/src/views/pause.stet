@@ -4,7 +4,11 @@ import ../input
 import ./help { Help }
 
 pub view PauseDialog() {
-  <dialog.Dialog aria-label="Paused" on.close={game.resume()} on.keydown={input.ignore_if_held_over(event)}>
+  <dialog.Dialog
+    aria-label="Paused"
+    on.close={game.resume()}
+    on.keydown={input.ignore_if_held_over(event)}
+  >
     <div class="stack">
       <h1>"Paused"</h1>
       <Help/>
