@@ -109,6 +109,19 @@ test "a finger goes on leading it after another has brushed the screen" {
   expect leaves(tab) > 0
 }
 
+test "it stays curled until the last finger leaves the curl button" {
+  tab = hatch()
+  (first, last) = each((1, 2), (2, 1))
+  tab.finger_down("Hold to curl", 15.0, 15.0)
+  tab.finger_down("Hold to curl", 60.0, 15.0, finger: 2)
+  tab.finger_up(finger: first)
+  wait(1s)
+  expect tab.attribute("Hold to curl", "aria-pressed") == "true"
+  tab.finger_up(finger: last)
+  wait(1s)
+  expect tab.attribute("Hold to curl", "aria-pressed") == "false"
+}
+
 test "random clicks and keys break nothing" {
   set_time_limit(120s)
   tab = hatch()
