@@ -1,3 +1,4 @@
+import ./field { columns, corner, rows }
 import ./samples { bare_plain, island, middle }
 
 test "every island has plenty of willows, and a dry place to hatch beside one" {
@@ -22,6 +23,28 @@ test "no boulder covers a leaf, or closes the way past a shore or another boulde
       expect tundra.land.is_dry(center + Vector.toward(0.1 * F64(step)) * clearance)
     }
   }
+}
+
+// A save holds only the seed. If these figures change, then people's caterpillars will wake on
+// other dates, or in a lake that they can't leave. So keep the old way of making saved islands.
+test "a seed makes the island that it did when lives were saved on it" {
+  (seed, expected) = each(
+    (7, [78_513_880, 605_554, 1_999_772, 290_637, 4399]),
+    (1, [83_811_900, 608_953, 1_961_716, 285_443, 4868]),
+    (999_999, [86_667_720, 679_138, 1_779_679, 292_228, 6658]),
+  )
+  tundra = Tundra(u32(seed))
+  corners = List.filled_by(columns * rows, i => corner(i % columns, i / columns))
+  dry = corners.filter(place => tundra.land.is_dry(place))
+  snow = dry.sum(place => Int(tundra.land.snow_depth(place)))
+  leaves = tundra.leaves.map(leaf => leaf.place)
+  boulders = tundra.boulders.map(boulder => boulder.center)
+  expect [total(dry), snow, total(leaves), total(boulders), total([tundra.hatching.place])]
+    == expected
+}
+
+fn total(places: [Vector]) -> Int {
+  places.sum(place => (place.x + 2.0 * place.y).to_int_clamped())
 }
 
 test "open ground doesn't turn a body aside" {
