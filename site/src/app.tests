@@ -1,9 +1,12 @@
-import test_tabs { TestColor, css, role, wait }
+import test_tabs { BrowserTab, TestColor, css, role, wait }
 import ./helpers {
   color_near_middle, degrees, figures, hatch, hold, leaves, open_game, panel, snow_here, stage,
   wait_for_winter,
 }
+import ./rules/caterpillar { Controls }
+import ./rules/life { Life }
 import ./rules/tundra { Tundra }
+import ./rules/vector { Vector }
 
 with test_tabs
 
@@ -96,12 +99,42 @@ test "the curl button curls it only while it's held" {
   expect tab.attribute("Hold to curl", "aria-pressed") == "false"
 }
 
+fn color_on_map(tab: BrowserTab, place: Vector) -> TestColor {
+  map = role(:img, "A map of the island, where deeper drifts are whiter")
+  pixel = place * (tab.bounding_box(map).width / 4200.0)
+  tab.color_at(map, pixel.x, pixel.y)
+}
+
 test "the map marks where the caterpillar is" {
   tab = hatch()
   wait(500ms)
-  map = role(:img, "A map of the island, where deeper drifts are whiter")
-  mark = Tundra(7).hatching.place * (tab.bounding_box(map).width / 4200.0)
-  expect tab.color_at(map, mark.x, mark.y) == TestColor { r: 255, g: 106, b: 31, a: 255 }
+  expect color_on_map(tab, Tundra(7).hatching.place) == TestColor { r: 255, g: 106, b: 31, a: 255 }
+}
+
+test "the map shows the way that it came, and just the leaves that are left" {
+  set_time_limit(120s)
+  var model = Life(Tundra(7))
+  for _ in 0..60 * 15 { _ = model.advance(Controls { posture: :crawling }) }
+  tab = hatch()
+  hold(tab, "up", 15s)
+  wait(500ms)
+  expect leaves(tab) == model.summer.leaf_count()
+
+  // It went due east. These leaves are hidden by neither its trail nor its mark.
+  (start, end) = (model.tundra.hatching.place, model.summer.caterpillar.place)
+  var gone = 0, left = 0
+  for id, leaf in model.tundra.leaves {
+    is_hidden = (leaf.place.y - start.y).abs() < 15.0 or leaf.place.distance_to(end) < 110.0
+    if is_hidden or leaf.place.distance_to(start) > 400.0 { continue }
+    is_eaten = model.summer.eaten.has(id)
+    expect (color_on_map(tab, leaf.place) == TestColor { r: 63, g: 174, b: 42, a: 255 }) != is_eaten
+    if is_eaten { gone += 1 } else { left += 1 }
+  }
+
+  expect gone >= 2 and left >= 2
+  trail = TestColor { r: 74, g: 29, b: 8, a: 255 }
+  expect color_on_map(tab, start + Vector { x: 50.0 }) == trail
+  expect color_on_map(tab, start - Vector { x: 50.0 }) != trail
 }
 
 test "the next summer begins where this one froze, on the date that was forecast" {
