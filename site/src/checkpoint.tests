@@ -195,3 +195,14 @@ test "an unsaved life is saved once there's room, unless that would wipe out ano
   own = Checkpoint { seasons: after_one_summer(7, Controls {}).seasons }
   expect stored(tab) == if has_other_saved { newer } else { own }
 }
+
+test "hatching again keeps the island, when that isn't the first one" {
+  tab = open_game()
+  tab.store(:local, "checkpoint", json.encode(Checkpoint { seed: 2, seasons: summers_in_place(7) }))
+  tab.reload()
+  from_title: List<Text> = ["Start over", "Hatch again"]
+  from_ending: List<Text> = ["Continue from winter 7", "Take wing", "Skip", "Same island"]
+  for button in each(from_title, from_ending) { tab.click(button) }
+  expect stored(tab) == Checkpoint { seed: 2 }
+  expect panel(tab, "Forecast")[1] == "{Life(Tundra(2)).snow_here()} cm of snow"
+}
