@@ -3,11 +3,14 @@ import widgets/shortcuts { Command }
 import ./chimes
 import ./game
 import ./input
+import ./speaker { BrowserSpeaker, Speaker }
 import ./stage { Stage }
 import ./views/cards { TitleCard, WinterCard }
 import ./views/ending { EndingCard, FlightCaption }
 import ./views/hud { Hud }
 import ./views/pause { PauseDialog }
+
+with Speaker = BrowserSpeaker {}
 
 type Shortcut = pause | mute
 

@@ -1,22 +1,18 @@
 // What's saved at a frost, and what a reload makes of it.
 import test_tabs { BrowserTab, TestColor, becomes_true, css, wait }
 import ./helpers {
-  color_near_middle, figures, hatch, open_game, open_saved, panel, wait_for_winter,
+  color_near_middle, figures, hatch, open_game, open_in, open_saved, panel, summers_in_place,
+  wait_for_winter,
 }
 import ./game { Phase }
 import ./rules/calendar { date }
 import ./rules/caterpillar { Controls }
-import ./rules/life { Season }
 
 with test_tabs
 
 fn stored(tab: BrowserTab) -> Checkpoint {
   text = tab.stored(:local, "checkpoint") else panic("it has been saved")
   json.decode<Checkpoint>(text) catch _ { panic("it can be read") }
-}
-
-fn summers_in_place(count: Int) -> Seasons {
-  List.filled(count, Season { end: Tundra(7).hatching, leaves: 31, trail: [] })
 }
 
 fn hatch_on_new_island() -> BrowserTab {
@@ -119,20 +115,6 @@ test "a tab that was left open doesn't wipe out the winters that another has sav
   wait_for_winter(forgotten)
   seasons = stored(forgotten).seasons
   expect seasons.size == 6 and seasons.starts_with(summers_in_place(5))
-}
-
-fn open_in(phase: Phase) -> BrowserTab {
-  tab = open_saved(summers_in_place(if phase is :flight | :ending { 7 } else { 1 }))
-  if phase != :title { tab.click(css(".title .primary")) }
-  if phase is not :title | :winter { tab.click(css(".winter button")) }
-  match phase {
-    :paused => tab.click("Pause")
-    :freezing => expect becomes_true(80s, () => tab.count(css(".hud")) == 0)
-    :ending => tab.click("Skip")
-    :title | :winter | :playing | :flight => {}
-  }
-
-  tab
 }
 
 test "whatever a tab is doing, it takes up the life that another tab saves" {

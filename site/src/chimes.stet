@@ -1,15 +1,12 @@
 // The game's sounds, which are all bell-like notes from one pentatonic scale.
-import browser
 import storage
+import ./speaker { Speaker }
 
 const scale: List<Int> = [0, 2, 4, 7, 9]
 const lowest_frequency = 196.0
 
 live muting = storage.slot("muted", false)
 pub live is_muted = @muting.value
-
-// A browser allows sound only after a click or a key press, so this is made for the first note.
-var audio: AudioContext? = none
 
 pub fn toggle() { @muting.set(not @is_muted) }
 
@@ -31,19 +28,7 @@ fn frequency(note: Int) -> F64 {
 }
 
 fn ring(note: Int, delay: F64, seconds: F64) {
-  if @is_muted { return }
-  if @audio is none and window.supports("AudioContext") { @audio = AudioContext() }
-  context = @audio else return
-  start = context.current_time + delay
-  tone = OscillatorNode(context, frequency: frequency(note), type: :triangle)
-  volume = GainNode(context, gain: 0.0)
-  volume.gain.set_value_at_time(0.0, start)
-  volume.gain.linear_ramp_to_value_at_time(0.11, start + 0.008)
-  volume.gain.exponential_ramp_to_value_at_time(0.001, start + seconds)
-  tone.connect(volume)
-  volume.connect(context.destination)
-  tone.start(start)
-  tone.stop(start + seconds)
+  if not @is_muted { Speaker.ring(frequency(note), delay, seconds) }
 }
 
 expect frequency(0) == 196.0 and frequency(5) == 392.0

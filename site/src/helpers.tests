@@ -2,7 +2,9 @@
 import json
 import test_tabs { BrowserTab, TestColor, becomes_true, css, open_blank_tab, role, wait }
 import ./checkpoint { Checkpoint }
-import ./rules/life { Seasons }
+import ./game { Phase }
+import ./rules/life { Season, Seasons }
+import ./rules/tundra { Tundra }
 
 pub const stage = "The tundra"
 
@@ -55,5 +57,23 @@ pub fn open_saved(seasons: Seasons) -> BrowserTab {
   tab = open_game()
   tab.store(:local, "checkpoint", json.encode(Checkpoint { seasons }))
   tab.reload()
+  tab
+}
+
+pub fn summers_in_place(count: Int) -> Seasons {
+  List.filled(count, Season { end: Tundra(7).hatching, leaves: 31, trail: [] })
+}
+
+pub fn open_in(phase: Phase) -> BrowserTab {
+  tab = open_saved(summers_in_place(if phase is :flight | :ending { 7 } else { 1 }))
+  if phase != :title { tab.click(css(".title .primary")) }
+  if phase is not :title | :winter { tab.click(css(".winter button")) }
+  match phase {
+    :paused => tab.click("Pause")
+    :freezing => expect becomes_true(80s, () => tab.count(css(".hud")) == 0)
+    :ending => tab.click("Skip")
+    :title | :winter | :playing | :flight => {}
+  }
+
   tab
 }

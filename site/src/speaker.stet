@@ -1,0 +1,29 @@
+// Where the notes go. It's a port so that a test can listen.
+import browser
+
+pub port Speaker {
+  // Rings a bell-like note after a delay. Both times are in seconds.
+  ring(frequency: F64, delay: F64, seconds: F64)
+}
+
+// A browser allows sound only after a click or a key press, so this is made for the first note.
+var audio: AudioContext? = none
+
+pub data BrowserSpeaker {}
+
+pub BrowserSpeaker is Speaker {
+  fn ring(self, frequency: F64, delay: F64, seconds: F64) {
+    if speaker.audio is none and window.supports("AudioContext") { speaker.audio = AudioContext() }
+    context = speaker.audio else return
+    start = context.current_time + delay
+    tone = OscillatorNode(context, frequency: frequency, type: :triangle)
+    volume = GainNode(context, gain: 0.0)
+    volume.gain.set_value_at_time(0.0, start)
+    volume.gain.linear_ramp_to_value_at_time(0.11, start + 0.008)
+    volume.gain.exponential_ramp_to_value_at_time(0.001, start + seconds)
+    tone.connect(volume)
+    volume.connect(context.destination)
+    tone.start(start)
+    tone.stop(start + seconds)
+  }
+}
