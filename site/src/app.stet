@@ -12,6 +12,9 @@ import ./views/pause { PauseDialog }
 
 with Speaker = BrowserSpeaker {}
 
+// No code starts a note while the sound is off.
+claim before Speaker.ring { not chimes.is_muted }
+
 type Shortcut = pause | mute
 
 const commands: List<Command<Shortcut>> = [

@@ -1,6 +1,9 @@
 // What's heard, and turning it off.
 import test_tabs { BrowserTab, css, role, wait }
-import ./helpers { hatch, open_game, open_in, open_saved, panel, summers_in_place }
+import ./game { Phase }
+import ./helpers {
+  figures, hatch, open_game, open_in, open_saved, panel, summers_in_place, wait_for_winter,
+}
 import ./rules/life { Season }
 
 // It knows when each note that it's given will have died away.
@@ -75,4 +78,77 @@ test "M ends the flight's tune for good, and the moth flies on" {
   expect notes_left() == 0 and not shows_muted(tab)
   wait(3s)
   expect notes_left() == 0 and tab.texts(css(".caption p")) == ["Back over summer 7: 31 leaves"]
+}
+
+// There's a screen for each phase, and two more that ask about starting over.
+fn open_each_screen() -> BrowserTab {
+  phase = each(Phase.all)
+  tab = open_in(phase)
+  if phase is :title | :paused and each(false, true) { tab.click("Start over") }
+  tab
+}
+
+type Switch = key | held_key | finger | mouse | other_tab
+
+fn flip(tab: BrowserTab, switch: Switch) {
+  match switch {
+    :key => tab.press("m")
+    :held_key => {
+      tab.key_down("m")
+      tab.key_repeat("m")
+      tab.key_up("m")
+    }
+    :finger => tab.tap("Mute")
+    :mouse => tab.click("Mute")
+    :other_tab => tab.store(:local, "muted", "{not shows_muted(tab)}")
+  }
+}
+
+test "on every screen, every way of muting brings silence and does nothing else" {
+  set_time_limit(180s)
+  tab = open_each_screen()
+  (screen, focus) = (tab.screen(), tab.texts(css(":focus")))
+  for switch in Switch.all {
+    // This stands for a tune that's still ringing.
+    Speaker.ring(440.0, 0.0, 60.0)
+    flip(tab, switch)
+    expect shows_muted(tab) and notes_left() == 0
+    expect tab.screen() == screen.replace("[Mute]", "[Mute, on]")
+    flip(tab, switch)
+    expect not shows_muted(tab) and notes_left() == 0
+    expect tab.screen() == screen and tab.texts(css(":focus")) == focus
+  }
+}
+
+test "on every screen of a phone, the mute button fits a finger and covers nothing" {
+  set_time_limit(180s)
+  tab = open_each_screen()
+  for (width, height) in [(320, 480), (360, 640), (390, 844), (480, 320), (568, 320), (740, 360)] {
+    tab.resize(width, height)
+    button = tab.bounding_box("Mute")
+    expect button.width >= 44.0 and button.height >= 44.0
+    expect button.x >= 0.0 and button.x + button.width <= F64(width)
+    expect button.y >= 0.0 and button.y + button.height <= F64(height)
+
+    // All the words and the other buttons are on panels or in dialogs.
+    expect tab.bounding_boxes(css(".panel, dialog")).filter(box => box.overlaps(button)) == [button]
+  }
+}
+
+test "nothing sounds from a thaw to the flight while it's muted, and a new tune does afterward" {
+  set_time_limit(180s)
+  tab = open_saved(summers_in_place(6))
+  tab.press("m")
+  tab.click("Continue from winter 6")
+  tab.click("Wake on June 15")
+  tab.key_down("up")
+  wait_for_winter(tab)
+  tab.key_up("up")
+  expect figures(tab)[0] != "0"
+  tab.click("Take wing")
+  tab.click("Skip")
+  expect Speaker.endings.is_empty()
+  tab.press("m")
+  tab.click("Fly again")
+  expect notes_left() == 9
 }
