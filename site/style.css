@@ -9,6 +9,16 @@
   --quiet: #c3cadb;
   --sun: #f6b84b;
   --ice: #bfe0ff;
+
+  /* The mute button has the top right corner of every screen, so cards and dialogs keep clear. */
+  --edge: 1rem;
+  --top-edge: max(var(--edge), env(safe-area-inset-top));
+  --tool-size: 2.75rem;
+  --corner: calc(var(--top-edge) + var(--tool-size) + 0.5rem);
+}
+
+@media (width < 46rem), (height < 30rem) {
+  :root { --edge: 0.5rem }
 }
 
 main {
@@ -87,6 +97,16 @@ dialog h1 { font-weight: 400 }
 
 @media (aspect-ratio > 1.2) {
   .beside { top: 50%; bottom: auto; left: 3vw; translate: 0 -50%; width: min(29rem, 39vw) }
+}
+
+@media (aspect-ratio > 1.2) {
+  dialog { max-width: calc(100% - 2 * var(--corner)) }
+}
+
+@media (aspect-ratio <= 1.2) {
+  dialog { max-height: calc(100% - 2 * var(--corner)) }
+  .sheet { max-height: calc(100% - var(--corner) - 0.75rem) }
+  .winter { top: max(var(--corner), 5vh) }
 }
 
 @media (width < 36rem) {

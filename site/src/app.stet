@@ -8,6 +8,7 @@ import ./stage { Stage }
 import ./views/cards { TitleCard, WinterCard }
 import ./views/ending { EndingCard, FlightCaption }
 import ./views/hud { Hud }
+import ./views/mute { MuteButton }
 import ./views/pause { PauseDialog }
 
 with Speaker = BrowserSpeaker {}
@@ -15,12 +16,11 @@ with Speaker = BrowserSpeaker {}
 // No code starts a note while the sound is off.
 claim before Speaker.ring { not chimes.is_muted }
 
-type Shortcut = pause | mute
+type Shortcut = | pause
 
 const commands: List<Command<Shortcut>> = [
   Command { id: Shortcut.pause, label: "Pause", keys: "p" },
   Command { id: Shortcut.pause, label: "Pause", keys: "escape" },
-  Command { id: Shortcut.mute, label: "Mute", keys: "m" },
 ]
 
 var listener = shortcuts.Listener()
@@ -42,7 +42,6 @@ fn press_key(event: KeyEvent) {
   match @listener.press(event, commands) {
     some(_) if event.repeat => {}
     some(:pause) => game.pause()
-    some(:mute) => chimes.toggle()
     none => input.key_down(event)
   }
 }
@@ -60,5 +59,6 @@ view Page() {
       :playing | :freezing => {}
     }
     <dialog.ConfirmDialog/>
+    <MuteButton/>
   </main>
 }

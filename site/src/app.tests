@@ -161,7 +161,7 @@ test "everything fits a phone, either way up" {
   expect not tab.overflows_horizontally(css(".sheet"))
   tab.click("Hatch")
   wait(1s)
-  boxes = tab.bounding_boxes(css(".hud .panel"))
+  boxes = tab.bounding_boxes(css(".hud .panel, .mute"))
   expect boxes.size == 8
   for i, box in boxes {
     expect box.x >= 0.0 and box.x + box.width <= F64(width)

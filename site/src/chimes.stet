@@ -5,10 +5,17 @@ import ./speaker { Speaker }
 const scale: List<Int> = [0, 2, 4, 7, 9]
 const lowest_frequency = 196.0
 
-live muting = storage.slot("muted", false)
+live muting = storage.slot("muted", false, on.outside_change: silence_if_muted())
 pub live is_muted = @muting.value
 
-pub fn toggle() { @muting.set(not @is_muted) }
+pub fn toggle() {
+  @muting.set(not @is_muted)
+  silence_if_muted()
+}
+
+fn silence_if_muted() {
+  if @is_muted { Speaker.silence() }
+}
 
 // Leaves that are eaten one after another climb the scale.
 pub fn bite(streak: Int) { ring(4 + min(streak, 10), 0.0, 0.3) }

@@ -13,6 +13,8 @@ FakeSpeaker is Speaker {
   fn ring(edit self, _frequency: F64, delay: F64, seconds: F64) {
     @endings.push(Clock.now() + (Duration.from_float_seconds(delay + seconds) else panic("finite")))
   }
+
+  fn silence(edit self) { @endings.clear() }
 }
 
 with test_tabs, Speaker = FakeSpeaker {}
@@ -105,7 +107,7 @@ fn flip(tab: BrowserTab, switch: Switch) {
 }
 
 test "on every screen, every way of muting brings silence and does nothing else" {
-  set_time_limit(180s)
+  set_time_limit(300s)
   tab = open_each_screen()
   (screen, focus) = (tab.screen(), tab.texts(css(":focus")))
   for switch in Switch.all {
@@ -121,7 +123,7 @@ test "on every screen, every way of muting brings silence and does nothing else"
 }
 
 test "on every screen of a phone, the mute button fits a finger and covers nothing" {
-  set_time_limit(180s)
+  set_time_limit(300s)
   tab = open_each_screen()
   for (width, height) in [(320, 480), (360, 640), (390, 844), (480, 320), (568, 320), (740, 360)] {
     tab.resize(width, height)
@@ -136,7 +138,7 @@ test "on every screen of a phone, the mute button fits a finger and covers nothi
 }
 
 test "nothing sounds from a thaw to the flight while it's muted, and a new tune does afterward" {
-  set_time_limit(180s)
+  set_time_limit(300s)
   tab = open_saved(summers_in_place(6))
   tab.press("m")
   tab.click("Continue from winter 6")

@@ -3,13 +3,13 @@
   inset: 0;
   display: grid;
   grid-template:
+    "calendar . pause" auto
     "calendar . leaves" auto
-    ". . tools" auto
     "curl . forecast" 1fr
     "warmth advice forecast" auto
     / 13rem minmax(0, 1fr) 13rem;
   gap: 0.6rem 1rem;
-  padding: max(1rem, env(safe-area-inset-top)) 1rem max(1rem, env(safe-area-inset-bottom));
+  padding: var(--top-edge) var(--edge) max(1rem, env(safe-area-inset-bottom));
   pointer-events: none;
   user-select: none;
   animation: fade-in 0.8s;
@@ -17,14 +17,22 @@
 
 section { padding: 0.7rem 0.9rem }
 
-.calendar { grid-area: calendar }
+.calendar { grid-area: calendar; align-self: start }
 .leaves { grid-area: leaves; justify-self: end; align-self: start; min-width: 7rem }
 .warmth { grid-area: warmth; align-self: end }
 .forecast { grid-area: forecast; align-self: end }
 .advice { grid-area: advice; place-self: end center }
 
-.tools { grid-area: tools; display: flex; gap: 0.4rem; justify-content: end }
-.tools button { width: 2.75rem; height: 2.75rem; border: 0; pointer-events: auto }
+/* It stands beside the mute button, which has the corner. */
+.pause {
+  grid-area: pause;
+  justify-self: end;
+  width: var(--tool-size);
+  height: var(--tool-size);
+  margin-right: calc(var(--tool-size) + 0.4rem);
+  border: 0;
+  pointer-events: auto;
+}
 
 .figure {
   display: flex;
@@ -95,7 +103,7 @@ section { padding: 0.7rem 0.9rem }
 }
 
 @media (width < 46rem), (height < 30rem) {
-  .hud { grid-template-columns: 9.2rem minmax(0, 1fr) 9.2rem; gap: 0.4rem; padding: 0.5rem }
+  .hud { grid-template-columns: 9.2rem minmax(0, 1fr) 9.2rem; gap: 0.4rem; padding: var(--edge) }
   section { padding: 0.45rem 0.6rem }
   h2 { font-size: 0.62rem; letter-spacing: 0.06em }
   .figure { font-size: 1.2rem }
@@ -109,8 +117,8 @@ section { padding: 0.7rem 0.9rem }
   .hud {
     grid-template-rows: auto auto 1fr auto min-content;
     grid-template-areas:
+      "calendar . pause"
       "calendar . leaves"
-      ". . tools"
       "advice advice advice"
       "curl . forecast"
       "warmth . forecast";

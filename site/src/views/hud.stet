@@ -1,7 +1,6 @@
 // The panels round the edge of the screen during a summer.
 import browser
 import icons { Icon }
-import ../chimes
 import ../game
 import ../input
 import ../paint/minimap
@@ -18,7 +17,7 @@ pub view Hud() {
     <Forecast/>
     <Advice/>
     <CurlButton/>
-    <Tools/>
+    <PauseButton/>
   </div>
 }
 
@@ -115,19 +114,8 @@ view CurlButton() {
   </button>
 }
 
-view Tools() {
-  <div class="tools">
-    <button
-      class="icon panel"
-      aria-label="Mute"
-      aria-pressed={chimes.is_muted}
-      title="Mute (M)"
-      on.click={chimes.toggle()}
-    >
-      if chimes.is_muted { <Icon name={icons.volume_x}/> } else { <Icon name={icons.volume_2}/> }
-    </button>
-    <button class="icon panel" aria-label="Pause" title="Pause (P)" on.click={game.pause()}>
-      <Icon name={icons.pause}/>
-    </button>
-  </div>
+view PauseButton() {
+  <button class="icon panel pause" aria-label="Pause" title="Pause (P)" on.click={game.pause()}>
+    <Icon name={icons.pause}/>
+  </button>
 }

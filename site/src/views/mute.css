@@ -1,0 +1,9 @@
+.mute {
+  position: fixed;
+  inset: var(--top-edge) var(--edge) auto auto;
+  width: var(--tool-size);
+  height: var(--tool-size);
+  margin: 0;
+  padding: 0;
+  border: 0;
+}
