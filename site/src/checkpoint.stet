@@ -1,8 +1,8 @@
 // What the browser remembers between visits.
 import json { Json }
 import storage
-import ./rules/life { Life, Seasons }
-import ./rules/tundra { Tundra }
+import ./rules/life { Life, Season, Seasons }
+import ./rules/tundra { Spot, Tundra }
 
 const first_seed = 7
 
@@ -22,6 +22,37 @@ fn Checkpoint.restore(self) -> Life {
   Life(Tundra(@seed), seasons: @seasons)
 }
 
+// Every save comes in by this, whether at a reload or from another tab.
+pub fn read_checkpoint(text: Str) -> Checkpoint? {
+  // Whatever the text, it gives a life that can be drawn, and that never froze in the water.
+  claim if result is some(found) {
+    every season in found.seasons {
+      is_lived_on(season, Tundra(found.seed)) and season.end.heading.abs() <= 1e6
+    }
+  }
+
+  // Nothing else is refused, and only a heading beyond that is changed, to face east.
+  claim if json.try_decode<Checkpoint>(text) is some(written) {
+    if every season in written.seasons { is_lived_on(season, Tundra(written.seed)) } {
+      result is some(found)
+        and found.seed == written.seed
+        and found.seasons.size == written.seasons.size
+        and every i, season in written.seasons {
+          heading = if season.end.heading.abs() <= 1e6 { season.end.heading } else { 0.0 }
+          identical(found.seasons[i], Season { ..season, end: Spot { ..season.end, heading } })
+        }
+    }
+  }
+
+  json.try_decode<Checkpoint>(text)
+}
+
+spec fn is_lived_on(season: Season, island: Tundra) -> Bool {
+  island.land.is_dry(season.end.place)
+    and season.leaves <= island.leaves.size
+    and every point in season.trail { 0.0 <= point.x <= 4200.0 and 0.0 <= point.y <= 3000.0 }
+}
+
 // A reload during any winter wakes the caterpillar just as if the page had stayed open.
 pub proof fn reload_changes_nothing(life: Life) {
   require identical(life.tundra.value, Tundra(life.tundra.seed))
@@ -37,7 +68,7 @@ pub proof fn reload_changes_nothing(life: Life) {
 // How many times another tab has saved.
 pub var outside_saves = 0
 
-live saved = storage.slot("checkpoint", Checkpoint {}, on.outside_change: note_outside_change())
+live saved = storage.slot("checkpoint", Checkpoint {}, from_text: read_checkpoint, on.outside_change: note_outside_change())
 live record = storage.slot("most leaves", 0)
 
 // The most leaves that any moth has eaten.

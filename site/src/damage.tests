@@ -1,10 +1,11 @@
 // Saves that have been damaged, or edited by hand.
 import json
-import test_tabs { BrowserTab, wait }
-import ./checkpoint { Checkpoint }
-import ./helpers { figures, hold, open_game, open_saved, panel, snow_here }
-import ./rules/life { Season }
-import ./rules/tundra { Spot }
+import test_tabs { BrowserTab, css, wait }
+import ./checkpoint { Checkpoint, read_checkpoint }
+import ./helpers { figures, hold, open_game, open_in, open_saved, panel, snow_here }
+import ./rules/caterpillar { Controls, Steering }
+import ./rules/life { Life, Season }
+import ./rules/tundra { Spot, Tundra }
 import ./rules/vector { Vector }
 
 const inland = Vector { x: 2000.0, y: 1300.0 }
@@ -62,4 +63,87 @@ test "a heading that's too large to draw wakes it facing east" with test_tabs {
   to_the_east = snow_ahead_of(winter(heading: 0.0))
   expect to_the_east != 86 and snow_ahead_of(winter(heading: 3.0)) != to_the_east
   expect snow_ahead_of(winter(heading: 1e308, leaves: 376)) == to_the_east
+}
+
+test "a save that play couldn't have made is ignored when another tab writes it" with test_tabs {
+  set_time_limit(120s)
+  tab = open_in(:playing)
+  store_winter(tab, each_impossible_winter())
+  wait(1s)
+  tab.hide()
+  tab.show()
+  tab.click("Resume")
+  expect panel(tab, "Calendar")[0] == "June 16" and panel(tab, "Leaves") == ["0", "31 in all"]
+}
+
+// Each of these has the number in a different place.
+fn winters_with(number: F64) -> List<Season> {
+  [
+    winter(heading: number),
+    winter(place: Vector { ..inland, x: number }),
+    winter(place: Vector { ..inland, y: number }),
+    winter(trail: [inland, Vector { ..inland, x: number }]),
+    winter(trail: [Vector { ..inland, y: number }, inland]),
+  ]
+}
+
+// The test fails if the page panics, or breaks game.stet's claim that it's on dry land.
+test "no number in a save stops the picture, on any screen" with test_tabs {
+  set_time_limit(300s)
+  tab = open_game()
+  for season in winters_with(each(F64.nan(), F64.infinity(), -1e308, 1e16, 1e6, 0.0)) {
+    for count in [1, 7] {
+      tab.store(:local, "checkpoint", json.encode(Checkpoint {
+        seasons: List.filled(count, season),
+      }))
+
+      tab.reload()
+      while tab.count(css(".hud, .choices")) == 0 {
+        wait(750ms)
+        tab.click(css(".sheet .primary, .caption button"))
+      }
+
+      hold(tab, "up", 750ms)
+      expect tab.is_visible("Leaves eaten") or tab.is_visible("Warmth")
+    }
+  }
+}
+
+// Holding a turn winds the heading up, and a straight crawl or a roll ends at a shore.
+type Habit = circle | crawl | roll | lie_still
+
+table controls_for(habit: Habit) -> Controls {
+  :circle    => Controls { steering: :right, posture: :crawling }
+  :crawl     => Controls { posture: :crawling }
+  :roll      => Controls { posture: :curled }
+  :lie_still => Controls {}
+}
+
+fn expect_every_save_to_load(seed: u32, habits: [Habit]) {
+  var life = Life(Tundra(seed))
+  while not life.is_moth() {
+    for habit in habits {
+      for _ in 0..600 { _ = life.advance(controls_for(habit)) }
+    }
+
+    while not life.summer.is_over() {
+      _ = life.advance(controls_for(habits.last() else :lie_still))
+    }
+
+    life.overwinter()
+    save = Checkpoint { seed, seasons: life.seasons }
+    expect read_checkpoint(json.encode(save)) == save
+  }
+}
+
+test "a life of one habit loads unchanged after each frost" {
+  set_time_limit(120s)
+  expect_every_save_to_load(7, [each(Habit.all)])
+}
+
+type Habits = List<Habit> where it.size <= 7
+
+test "any life that's played loads unchanged after each frost" (seed: u32, habits: Habits) {
+  set_time_limit(120s)
+  expect_every_save_to_load(seed, habits)
 }

@@ -26,6 +26,9 @@ pub var phase_seconds = 0.0
 // save is only ahead while the frost takes hold.
 tested claim if @phase != :freezing { not checkpoint.holds_another(@life) }
 
+// Wherever a life came from, the caterpillar is never in the water.
+tested claim @life.tundra.land.is_dry(@place)
+
 // The bites of the last few seconds.
 pub var bites = List<Bite>()
 
