@@ -6,6 +6,9 @@ import ./rules/tundra { Spot, Tundra }
 
 const first_seed = 7
 
+// In radians. Turns add up, but a whole life of them comes to less than 20,000.
+const largest_heading = 1e6
+
 // The seed gives the island, and the last season says where the caterpillar lies frozen.
 pub data Checkpoint { seed: u32 = first_seed, seasons: Seasons = [] }
 pub Checkpoint is Json
@@ -44,7 +47,16 @@ pub fn read_checkpoint(text: Str) -> Checkpoint? {
     }
   }
 
-  json.try_decode<Checkpoint>(text)
+  checkpoint = try json.try_decode<Checkpoint>(text)
+  island = Tundra(checkpoint.seed)
+  if not checkpoint.seasons.all(season => season.is_possible_on(island)) { return none }
+  Checkpoint { seed: checkpoint.seed, seasons: checkpoint.seasons.map(with_drawable_heading) }
+}
+
+// A life can be played from any heading, so a bad one isn't worth losing it for.
+fn with_drawable_heading(season: Season) -> Season {
+  heading = if season.end.heading.abs() <= largest_heading { season.end.heading } else { 0.0 }
+  Season { ..season, end: Spot { ..season.end, heading } }
 }
 
 spec fn is_lived_on(season: Season, island: Tundra) -> Bool {
@@ -68,7 +80,13 @@ pub proof fn reload_changes_nothing(life: Life) {
 // How many times another tab has saved.
 pub var outside_saves = 0
 
-live saved = storage.slot("checkpoint", Checkpoint {}, from_text: read_checkpoint, on.outside_change: note_outside_change())
+live saved = storage.slot(
+  "checkpoint",
+  Checkpoint {},
+  from_text: read_checkpoint,
+  on.outside_change: note_outside_change(),
+)
+
 live record = storage.slot("most leaves", 0)
 
 // The most leaves that any moth has eaten.

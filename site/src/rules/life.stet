@@ -2,6 +2,7 @@
 import json { Json }
 import ./calendar { Day, Depth, first_tick_of, thaw_day, tick_seconds }
 import ./caterpillar { Controls }
+import ./field { is_on_map }
 import ./summer { Summer }
 import ./tundra { Spot, Tundra }
 import ./vector { Vector }
@@ -13,6 +14,10 @@ pub const summer_count = 7
 // before.
 pub data Season { end: Spot, leaves: Size, trail: List<Vector> }
 pub Season is Json
+
+pub fn Season.is_possible_on(self, tundra: Tundra) -> Bool {
+  tundra.land.is_dry(@end.place) and @leaves <= tundra.leaves.size and @trail.all(is_on_map)
+}
 
 pub type Seasons = List<Season> where it.size <= summer_count
 
