@@ -188,3 +188,24 @@ test "hatching again keeps the island, when that isn't the first one" {
   expect stored(tab) == Checkpoint { seed: 2 }
   expect panel(tab, "Forecast")[1] == "{Life(Tundra(2)).snow_here()} cm of snow"
 }
+
+test "after every frost of a whole life, a reload gives back each summer that's been lived" {
+  set_time_limit(300s)
+  tab = hatch()
+  var model = Life(Tundra(7))
+  for winter in 1..=7 {
+    // It crawls in every other summer, so that they aren't all alike.
+    if winter % 2 == 1 { tab.key_down("up") }
+    wait_for_winter(tab)
+    if winter % 2 == 1 { tab.key_up("up") }
+    controls = Controls { posture: if winter % 2 == 1 { :crawling } else { :resting } }
+    while not model.summer.is_over() { _ = model.advance(controls) }
+    model.overwinter()
+    expect stored(tab).seasons.size == winter and stored(tab).seasons == model.seasons
+    tab.reload()
+    tab.click("Continue from winter {winter}")
+    tab.click(css(".winter button"))
+  }
+
+  expect tab.is_visible("Wings, at last.")
+}

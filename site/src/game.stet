@@ -146,12 +146,20 @@ fn play(microseconds: u32, controls: Controls) {
 fn freeze() {
   proved require @life.summer.is_over()
 
+  // Every frost hands over the life to be saved, with this summer after all the earlier ones.
+  claim any checkpoint.save(saved) returned _ { is_next_winter(saved, old @life) }
+
   var next_year = copy @life
   next_year.overwinter()
   checkpoint.save(next_year)
   if next_year.is_moth() { checkpoint.record_moth(next_year.total_leaves()) }
   chimes.frost()
   enter(:freezing)
+}
+
+spec fn is_next_winter(saved: Life, lived: Life) -> Bool {
+  saved.seasons.size == min(lived.seasons.size + 1, 7)
+    and identical(saved.seasons[..lived.seasons.size], lived.seasons)
 }
 
 fn begin_winter() {

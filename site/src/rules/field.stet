@@ -9,7 +9,9 @@ pub const map_size = Vector { x: F64(columns - 1) * cell_size, y: F64(rows - 1) 
 pub type Field { values: List<F64> }
   claim @values.size == columns * rows
 
-pub fn is_on_map(place: Vector) -> Bool { 0.0 <= place.x <= map_size.x and 0.0 <= place.y <= map_size.y }
+pub fn is_on_map(place: Vector) -> Bool {
+  0.0 <= place.x <= map_size.x and 0.0 <= place.y <= map_size.y
+}
 
 pub fn corner(column: Int, row: Int) -> Vector {
   Vector { x: F64(column) * cell_size, y: F64(row) * cell_size }
