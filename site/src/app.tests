@@ -169,3 +169,15 @@ test "everything fits a phone, either way up" {
     expect not boxes[..i].any(other => other.overlaps(box))
   }
 }
+
+test "on an island whose likeliest place is in the water, it hatches on dry land, near a leaf" {
+  tab = open_game()
+  tab.store(:local, "checkpoint", `{"seed": 1979, "seasons": []}`)
+  tab.reload()
+  tab.click("Hatch")
+  island = Tundra(1979)
+  expect island.land.is_dry(island.hatching.place)
+  expect panel(tab, "Calendar")[0] == "June 4" and snow_here(tab) == 10
+  hold(tab, "up", 8s)
+  expect leaves(tab) > 0
+}

@@ -50,6 +50,8 @@ fn anywhere(edit rng: Rng) -> Vector {
 }
 
 fn is_inland(land: Land, center: Vector, radius: F64) -> Bool {
+  claim if result { land.is_dry(center) }
+
   for i in 0..12 {
     if not land.is_dry(center + Vector.toward(tau * F64(i) / 12.0) * radius) { return false }
   }
@@ -83,6 +85,13 @@ fn Tundra.has_room_for(self, boulder: Boulder) -> Bool {
 // The egg is laid in the sun, just west of a willow that thaws early, near the middle of the
 // island.
 fn hatching_spot(land: Land, willows: [Willow]) -> Spot {
+  // However good a wet place is otherwise, it's never chosen over one that's well inland.
+  claim if any willow in willows {
+    is_inland(land, willow.root - Vector { x: willow.reach + 110.0 }, 110.0)
+  } {
+    land.is_dry(result.place)
+  }
+
   spots = willows.map(willow => Spot {
     place: willow.root - Vector { x: willow.reach + 110.0 },
     heading: 0.0,
@@ -93,6 +102,9 @@ fn hatching_spot(land: Land, willows: [Willow]) -> Spot {
 }
 
 fn drawbacks(land: Land, place: Vector) -> Int {
+  // Water outweighs all the other drawbacks together.
+  claim (result < 100_000) == is_inland(land, place, 110.0)
+
   depth = land.snow_depth(place)
   snow_ahead = land.snow_depth(place + Vector { x: 190.0 })
   from_middle = place.distance_to(map_size / 2.0).to_int_clamped(0, 10_000)
