@@ -62,6 +62,7 @@ fn with_drawable_heading(season: Season) -> Season {
 spec fn is_lived_on(season: Season, island: Tundra) -> Bool {
   island.land.is_dry(season.end.place)
     and season.leaves <= island.leaves.size
+    and season.leaves <= season.growth() <= 5 * season.leaves
     and every point in season.trail { 0.0 <= point.x <= 4200.0 and 0.0 <= point.y <= 3000.0 }
 }
 
@@ -75,6 +76,7 @@ pub proof fn reload_changes_nothing(life: Life) {
   claim identical(restored.summer.caterpillar.spot(), life.summer.caterpillar.spot())
   claim restored.summer.day() == life.summer.day()
   claim restored.total_leaves() == life.total_leaves()
+  claim restored.total_growth() == life.total_growth()
 }
 
 // How many times another tab has saved.

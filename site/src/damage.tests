@@ -21,7 +21,10 @@ fn winter(
 }
 
 fn each_impossible_winter() -> Season {
-  each(winter(place: open_sea), winter(trail: [Vector { x: 1e308 }]), winter(leaves: 377))
+  each(winter(place: open_sea), winter(trail: [Vector { x: 1e308 }]), winter(leaves: 377), Season {
+    ..winter(leaves: 10),
+    counted_growth: 51,
+  })
 }
 
 fn store_winter(tab: BrowserTab, season: Season) {
@@ -146,4 +149,20 @@ type Habits = List<Habit> where it.size <= 7
 test "any life that's played loads unchanged after each frost" (seed: u32, habits: Habits) {
   set_time_limit(120s)
   expect_every_save_to_load(seed, habits)
+}
+
+// A save of one summer with 10 leaves, which has these fields too.
+fn ten_leaves_with(fields: Str) -> Checkpoint? {
+  end = `"end": {"place": {"x": 2000, "y": 1300}, "heading": 0}`
+  read_checkpoint("\{\"seasons\": [\{{end}, \"leaves\": 10, \"trail\": [], {fields}}]}")
+}
+
+test "a summer's growth is from one to five times its leaves, or the save is unreadable" {
+  for growth in [10, 50] {
+    expect ten_leaves_with("\"growth\": {growth}").map(save => save.seasons[0].growth()) == growth
+  }
+
+  for growth in [9, 51, 0, -10, Int.max_value()] {
+    expect ten_leaves_with("\"growth\": {growth}") is none
+  }
 }

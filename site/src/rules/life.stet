@@ -3,6 +3,7 @@ import json { Json }
 import ./calendar { Day, Depth, first_tick_of, thaw_day, tick_seconds }
 import ./caterpillar { Controls }
 import ./field { is_on_map }
+import ./growth { Taste }
 import ./summer { Summer }
 import ./tundra { Spot, Tundra }
 import ./vector { Vector }
@@ -10,13 +11,31 @@ import ./warmth { crawl_speed }
 
 pub const summer_count = 7
 
+const growth_per_old_leaf = 2
+
 // What's remembered of a summer that's over. Its start isn't kept, since that's the end of the one
 // before.
-pub data Season { end: Spot, leaves: Size, trail: List<Vector> }
-pub Season is Json
+pub data Season {
+  end: Spot,
+  leaves: Size,
+  trail: List<Vector>,
+  // A summer that was saved before leaves gave growth has none.
+  counted_growth: Int? = none,
+}
+
+pub Season is Json { counted_growth as "growth" }
+
+pub fn Season.growth(self) -> Int {
+  claim result == (@counted_growth else (2 * @leaves))
+
+  @counted_growth else (growth_per_old_leaf * @leaves)
+}
 
 pub fn Season.is_possible_on(self, tundra: Tundra) -> Bool {
-  tundra.land.is_dry(@end.place) and @leaves <= tundra.leaves.size and @trail.all(is_on_map)
+  tundra.land.is_dry(@end.place)
+    and @leaves <= tundra.leaves.size
+    and @leaves <= @growth() <= Taste.young.growth * @leaves
+    and @trail.all(is_on_map)
 }
 
 pub type Seasons = List<Season> where it.size <= summer_count
@@ -61,9 +80,14 @@ pub fn Life.total_leaves(self) -> Int {
   @seasons.sum(season => Int(season.leaves)) + @summer.leaf_count()
 }
 
+pub fn Life.total_growth(self) -> Int { growth_of(@seasons) + @summer.growth }
+
+fn growth_of(seasons: [Season]) -> Int { seasons.sum(season => season.growth()) }
+
 // Runs one tick, and returns the leaf that was eaten in it.
 pub fn Life.advance(edit self, controls: Controls) -> Int? {
   claim @total_leaves() == old @total_leaves() + (if result is none { 0 } else { 1 })
+  claim @total_growth() - old @total_growth() == @summer.growth - old @summer.growth
   claim every id in old @summer.eaten { @summer.eaten.has(id) and result != some(id) }
   claim identical(@seasons, old @seasons) and identical(@tundra, old @tundra)
 
@@ -123,6 +147,7 @@ pub fn Life.overwinter(edit self) {
     identical(@seasons[..@seasons.size - 1], old @seasons)
       and identical(@seasons[@seasons.size - 1].end, end_spot)
       and @seasons[@seasons.size - 1].leaves == ended.eaten.size
+      and @seasons[@seasons.size - 1].growth() == ended.growth
       and identical(@seasons[@seasons.size - 1].trail, ended.footprints + [frozen_at])
   }
 
@@ -132,15 +157,21 @@ pub fn Life.overwinter(edit self) {
   // The next summer's trail begins afresh.
   claim if is_due { identical(@summer.footprints, [frozen_at]) }
 
-  // No winter loses a leaf or counts one again, and it never wakes under snow.
-  claim @total_leaves() == old @total_leaves()
+  // No winter loses a leaf or any growth, or counts it again, and it never wakes under snow.
+  claim @total_leaves() == old @total_leaves() and @total_growth() == old @total_growth()
   claim if is_due {
     not @tundra.land.is_snowy(@summer.caterpillar.place, @summer.tick)
   }
 
   if not @summer.is_over() or @is_moth() { return }
   end = @summer.caterpillar.spot()
-  @seasons.push(Season { end, leaves: @summer.leaf_count(), trail: @summer.trail() })
+  @seasons.push(Season {
+    end,
+    leaves: @summer.leaf_count(),
+    trail: @summer.trail(),
+    counted_growth: @summer.growth,
+  })
+
   @summer = Summer(@tundra, end)
 }
 

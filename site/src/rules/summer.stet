@@ -1,6 +1,7 @@
 // One summer, from the thaw to the frost.
 import ./calendar { Day, Tick, first_tick_of, frost_tick, thaw_day }
 import ./caterpillar { Caterpillar, Controls }
+import ./growth { sweet_taste }
 import ./tundra { Spot, Tundra }
 import ./vector { Vector }
 import ./willow { Leaf }
@@ -16,9 +17,11 @@ pub type Summer {
   pub readonly tick: Tick,
   pub readonly caterpillar: Caterpillar,
   pub readonly eaten: Set<Int> = Set(),
+  pub readonly growth: Int = 0,
   pub readonly footprints: List<Vector>,
 }
   claim not @footprints.is_empty()
+  claim @eaten.size <= @growth <= 5 * @eaten.size
 
 pub fn Summer.new(tundra: Tundra, start: Spot) -> Summer {
   thaw = thaw_day(tundra.land.snow_depth(start.place))
@@ -62,6 +65,11 @@ pub fn Summer.advance(edit self, controls: Controls, tundra: Tundra) -> Int? {
     none => @leaf_count() == old @leaf_count()
   }
 
+  // Only that leaf adds to the growth, by the date that the calendar shows once the tick is over.
+  spec day = (old @tick + 1) / 60
+  spec gift = if day < 30 { 5 } else if day < 50 { 2 } else { 1 }
+  claim @growth == old @growth + (if result is none { 0 } else { gift })
+
   // That leaf goes, no other does, and none comes back.
   claim every id: Int {
     @eaten.has(id) == ((old @eaten).has(id) or result == some(id))
@@ -84,6 +92,7 @@ pub fn Summer.advance(edit self, controls: Controls, tundra: Tundra) -> Int? {
   @leave_footprint()
   id = try @leaf_to_eat(tundra)
   @eaten.add(id)
+  @growth += sweet_taste(@day()).growth
   id
 }
 

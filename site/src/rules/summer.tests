@@ -49,3 +49,18 @@ test "the trail runs from where it woke to where it is, without gaps" {
   expect trail.size > 20 and trail[0] == middle and trail.last() == summer.caterpillar.place
   for i in 1..trail.size { expect 0.0 <= trail[i].x - trail[i - 1].x < 26.0 }
 }
+
+test "a leaf gives by the date that shows once it's counted, even in the step that turns it" {
+  (tick, date, gift) = each(
+    (1799, "June 30", 5),
+    (1800, "July 1", 2),
+    (2999, "July 20", 2),
+    (3000, "July 21", 1),
+    (4200, "August 10", 1),
+  )
+  tundra = with_leaves(bare_plain(), [5.0])
+  var summer = Summer(tundra, tundra.hatching)
+  _ = summer.play(tick - 1, Controls { posture: :curled }, tundra)
+  expect summer.play(1, Controls {}, tundra) == [0]
+  expect calendar.date(summer.day()) == date and summer.growth == gift
+}
