@@ -63,6 +63,7 @@ spec fn is_lived_on(season: Season, island: Tundra) -> Bool {
   island.land.is_dry(season.end.place)
     and season.leaves <= island.leaves.size
     and season.leaves <= season.growth() <= 5 * season.leaves
+    and season.eaten.all(id => 0 <= id and id < island.leaves.size)
     and every point in season.trail { 0.0 <= point.x <= 4200.0 and 0.0 <= point.y <= 3000.0 }
 }
 
@@ -77,6 +78,7 @@ pub proof fn reload_changes_nothing(life: Life) {
   claim restored.summer.day() == life.summer.day()
   claim restored.total_leaves() == life.total_leaves()
   claim restored.total_growth() == life.total_growth()
+  claim every id: Int { restored.summer.bitter.has(id) == life.summer.bitter.has(id) }
 }
 
 // How many times another tab has saved.

@@ -21,10 +21,13 @@ fn winter(
 }
 
 fn each_impossible_winter() -> Season {
-  each(winter(place: open_sea), winter(trail: [Vector { x: 1e308 }]), winter(leaves: 377), Season {
-    ..winter(leaves: 10),
-    counted_growth: 51,
-  })
+  each(
+    winter(place: open_sea),
+    winter(trail: [Vector { x: 1e308 }]),
+    winter(leaves: 377),
+    Season { ..winter(leaves: 10), counted_growth: 51 },
+    Season { ..winter(), eaten: [0, 376, 1] },
+  )
 }
 
 fn store_winter(tab: BrowserTab, season: Season) {
@@ -165,4 +168,9 @@ test "a summer's growth is from one to five times its leaves, or the save is unr
   for growth in [9, 51, 0, -10, Int.max_value()] {
     expect ten_leaves_with("\"growth\": {growth}") is none
   }
+}
+
+test "a save that names a leaf which the island lacks is unreadable" {
+  expect ten_leaves_with(`"eaten": [0, 375]`).map(save => save.seasons[0].eaten.size) == 2
+  for id in [376, -1, Int.max_value()] { expect ten_leaves_with("\"eaten\": [0, {id}]") is none }
 }

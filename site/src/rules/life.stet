@@ -19,8 +19,9 @@ pub data Season {
   end: Spot,
   leaves: Size,
   trail: List<Vector>,
-  // A summer that was saved before leaves gave growth has none.
+  // A summer that was saved before leaves gave growth has neither of these.
   counted_growth: Int? = none,
+  eaten: List<Int> = [],
 }
 
 pub Season is Json { counted_growth as "growth" }
@@ -35,6 +36,7 @@ pub fn Season.is_possible_on(self, tundra: Tundra) -> Bool {
   tundra.land.is_dry(@end.place)
     and @leaves <= tundra.leaves.size
     and @leaves <= @growth() <= Taste.young.growth * @leaves
+    and @eaten.all(id => 0 <= id < tundra.leaves.size)
     and @trail.all(is_on_map)
 }
 
@@ -56,9 +58,18 @@ pub type Life {
   claim every id in @summer.eaten { 0 <= id < @tundra.leaves.size }
   claim if @seasons.size == summer_count { @summer.tick == first_tick_of(@summer.thaw) }
   claim identical(@summer.footprints[0], checkpoint(@tundra, @seasons).place)
+  // A leaf is bitter just when it was eaten in the summer before.
+  claim every id: Int {
+    @summer.bitter.has(id) == (@seasons.last() is some(last) and last.eaten.has(id))
+  }
 
 fn checkpoint(tundra: Tundra, seasons: [Season]) -> Spot {
   seasons.last()?.end else tundra.hatching
+}
+
+fn summer_after(tundra: Tundra, seasons: [Season]) -> Summer {
+  last = seasons.last() else return Summer(tundra, tundra.hatching)
+  Summer(tundra, last.end, bitter: last.eaten)
 }
 
 // A life at the thaw that follows these summers.
@@ -69,7 +80,7 @@ pub fn Life.new(take tundra: Tundra, take seasons: Seasons = []) -> Life {
   claim identical(result.seasons, old seasons) and identical(result.tundra.value, old tundra)
   claim identical(result.summer.footprints, [start.place]) and result.summer.eaten.is_empty()
 
-  summer = Summer(tundra, checkpoint(tundra, seasons))
+  summer = summer_after(tundra, seasons)
   Life { tundra: Frozen.of(tundra), seasons, summer }
 }
 
@@ -151,6 +162,11 @@ pub fn Life.overwinter(edit self) {
       and identical(@seasons[@seasons.size - 1].trail, ended.footprints + [frozen_at])
   }
 
+  // Just the leaves that were eaten grow back bitter.
+  claim if is_due {
+    every id: Int { @summer.bitter.has(id) == ended.eaten.has(id) }
+  }
+
   // The forecast that was showing comes true.
   claim if is_due { @summer.thaw == thaw_day(old @snow_here()) }
 
@@ -164,15 +180,15 @@ pub fn Life.overwinter(edit self) {
   }
 
   if not @summer.is_over() or @is_moth() { return }
-  end = @summer.caterpillar.spot()
   @seasons.push(Season {
-    end,
+    end: @summer.caterpillar.spot(),
     leaves: @summer.leaf_count(),
     trail: @summer.trail(),
     counted_growth: @summer.growth,
+    eaten: @summer.eaten.keys(),
   })
 
-  @summer = Summer(@tundra, end)
+  @summer = summer_after(@tundra, @seasons)
 }
 
 // However it's played, a summer can't count more leaves than the island has.

@@ -70,3 +70,22 @@ fn Move.controls(self) -> Controls {
   target = middle + Vector.toward(F64(@turn)) * 3000.0
   Controls { steering: :toward(target), posture: @posture }
 }
+
+test "a leaf is bitter after each summer that it's eaten in, and its neighbor stays sweet" {
+  tundra = with_leaves(bare_plain(), [20.0, 41.0])
+  var life = Life(tundra)
+  var gifts = List<Int>(), bitter_in = List<Int>()
+  for summer in 1..=7 {
+    if life.summer.taste_of(0) == :bitter { bitter_in.push(summer) }
+    expect life.summer.taste_of(1) == :young
+
+    // A ball doesn't eat.
+    life.finish_summer(Controls { posture: if summer is 4 | 6 { :curled } else { :resting } })
+    gifts.push(life.summer.growth)
+    life.overwinter()
+  }
+
+  expect gifts == [5, 1, 1, 0, 5, 0, 5] and bitter_in == [2, 3, 4, 6]
+  expect life.total_leaves() == 5 and life.total_growth() == 17
+  expect life.summer.taste_of(0) == :bitter and Life(tundra).summer.taste_of(0) == :young
+}

@@ -1,7 +1,7 @@
 // One summer, from the thaw to the frost.
 import ./calendar { Day, Tick, first_tick_of, frost_tick, thaw_day }
 import ./caterpillar { Caterpillar, Controls }
-import ./growth { sweet_taste }
+import ./growth { Taste, sweet_taste }
 import ./tundra { Spot, Tundra }
 import ./vector { Vector }
 import ./willow { Leaf }
@@ -16,6 +16,8 @@ pub type Summer {
   pub readonly thaw: Day,
   pub readonly tick: Tick,
   pub readonly caterpillar: Caterpillar,
+  // These leaves were eaten in the summer before.
+  pub readonly bitter: Set<Int>,
   pub readonly eaten: Set<Int> = Set(),
   pub readonly growth: Int = 0,
   pub readonly footprints: List<Vector>,
@@ -23,12 +25,13 @@ pub type Summer {
   claim not @footprints.is_empty()
   claim @eaten.size <= @growth <= 5 * @eaten.size
 
-pub fn Summer.new(tundra: Tundra, start: Spot) -> Summer {
+pub fn Summer.new(tundra: Tundra, start: Spot, bitter: [Int] = []) -> Summer {
   thaw = thaw_day(tundra.land.snow_depth(start.place))
   Summer {
     thaw,
     tick: first_tick_of(thaw),
     caterpillar: Caterpillar(start),
+    bitter: Set.of(bitter),
     footprints: [start.place],
   }
 }
@@ -37,13 +40,20 @@ pub fn Summer.day(self) -> Day { calendar.day_of(@tick) }
 pub fn Summer.is_over(self) -> Bool { @tick == frost_tick }
 pub fn Summer.leaf_count(self) -> Size { @eaten.size }
 
+// How a leaf tastes today.
+pub fn Summer.taste_of(self, leaf: Int) -> Taste {
+  claim (result == :bitter) == @bitter.has(leaf)
+
+  if @bitter.has(leaf) { :bitter } else { sweet_taste(@day()) }
+}
+
 // The way that the caterpillar has come, from where it woke to where it is.
 pub fn Summer.trail(self) -> List<Vector> { @footprints + [@caterpillar.place] }
 
 // Runs one tick, and returns the leaf that was eaten in it.
 pub fn Summer.advance(edit self, controls: Controls, tundra: Tundra) -> Int? {
   claim if old @is_over() { identical(self, old self) } else { @tick == old @tick + 1 }
-  claim @thaw == old @thaw
+  claim @thaw == old @thaw and identical(@bitter, old @bitter)
 
   // The caterpillar takes just one step, and nothing else moves it or warms it.
   claim if not old @is_over() {
@@ -67,8 +77,14 @@ pub fn Summer.advance(edit self, controls: Controls, tundra: Tundra) -> Int? {
 
   // Only that leaf adds to the growth, by the date that the calendar shows once the tick is over.
   spec day = (old @tick + 1) / 60
-  spec gift = if day < 30 { 5 } else if day < 50 { 2 } else { 1 }
-  claim @growth == old @growth + (if result is none { 0 } else { gift })
+  spec sweet_gift = if day < 30 { 5 } else if day < 50 { 2 } else { 1 }
+  claim match result {
+    some(id) => @growth == old @growth + (if @bitter.has(id) { 1 } else { sweet_gift })
+    none => @growth == old @growth
+  }
+
+  // What the page shows of a bite is what it gave.
+  claim if result is some(id) { @growth == old @growth + @taste_of(id).growth }
 
   // That leaf goes, no other does, and none comes back.
   claim every id: Int {
@@ -92,7 +108,7 @@ pub fn Summer.advance(edit self, controls: Controls, tundra: Tundra) -> Int? {
   @leave_footprint()
   id = try @leaf_to_eat(tundra)
   @eaten.add(id)
-  @growth += sweet_taste(@day()).growth
+  @growth += @taste_of(id).growth
   id
 }
 

@@ -64,3 +64,12 @@ test "a leaf gives by the date that shows once it's counted, even in the step th
   expect summer.play(1, Controls {}, tundra) == [0]
   expect calendar.date(summer.day()) == date and summer.growth == gift
 }
+
+test "a bitter leaf gives 1 on any date, and is counted like any other" {
+  (tick, date) = each((1, "June 1"), (35 * 60, "July 6"), (69 * 60, "August 9"))
+  tundra = with_leaves(bare_plain(), [5.0])
+  var summer = Summer(tundra, tundra.hatching, bitter: [0])
+  _ = summer.play(tick - 1, Controls { posture: :curled }, tundra)
+  expect summer.play(1, Controls {}, tundra) == [0]
+  expect calendar.date(summer.day()) == date and summer.growth == 1 and summer.leaf_count() == 1
+}
