@@ -78,6 +78,7 @@ pub proof fn reload_changes_nothing(life: Life) {
   claim restored.summer.day() == life.summer.day()
   claim restored.total_leaves() == life.total_leaves()
   claim restored.total_growth() == life.total_growth()
+  claim restored.summer.moults == life.summer.moults
   claim every id: Int { restored.summer.bitter.has(id) == life.summer.bitter.has(id) }
 }
 

@@ -76,7 +76,7 @@ fn draw(pen: Pen, camera: Camera, scenery: Scenery, seconds: F64) {
 }
 
 fn caterpillar() -> Woolly {
-  size = woolly.size_after(game.life.total_leaves())
+  size = woolly.size_after(game.life.summer.moults)
   Woolly { body: game.life.summer.caterpillar, place: game.drawn_place, size, frost: game.frost }
 }
 

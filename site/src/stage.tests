@@ -128,3 +128,28 @@ test "random clicks and keys break nothing" {
   tab.run_random_steps(30)
   expect tab.count(role(:img, helpers.stage)) == 1
 }
+
+fn is_body_dark(color: TestColor) -> Bool { color.r < 80 and color.g < 50 and color.b < 50 }
+
+// How many pixels its body reaches behind its head, after an earlier summer.
+fn drawn_length(leaves: Size, growth: Size) -> Int {
+  end = Spot { place: Tundra(7).hatching.place, heading: 0.0 }
+  tab = open_saved([Season { end, leaves, trail: [], counted_growth: growth }])
+  tab.click("Continue from winter 1")
+  tab.click(css(".winter button"))
+  wait(4s)
+  var length = 0
+  for x in 30..90 by 2 {
+    if is_body_dark(color_near_middle(tab, -F64(x), 0.0)) { length = x }
+  }
+
+  tab.close()
+  length
+}
+
+test "its drawn size follows its moults, and not its leaves" {
+  set_time_limit(180s)
+  hatchling = drawn_length(0, 0)
+  expect drawn_length(199, 199) == hatchling
+  expect hatchling < drawn_length(40, 200) < drawn_length(300, 1200)
+}

@@ -133,7 +133,7 @@ fn Slice.draw_layers(self, pen: Pen) {
 }
 
 fn Slice.draw_sleeper(self, pen: Pen) {
-  size = woolly.size_after(@life.total_leaves()) * min(@screen.y / 800.0, 1.0)
+  size = woolly.size_after(@life.summer.moults) * min(@screen.y / 800.0, 1.0)
   place = Vector { x: @screen.x / 2.0, y: @ground_y(@screen.x / 2.0) - 19.0 * size }
   glow(pen, place, 75.0 * size, hex(0xffb066), 0.6)
   Woolly { body: @life.summer.caterpillar, place, size, frost: 0.3 }.draw(pen, Vector { y: -1.0 })

@@ -2,6 +2,7 @@
 import browser
 import math { pi, tau }
 import ../rules/caterpillar { Caterpillar, segment_count }
+import ../rules/growth { Moults }
 import ../rules/vector { Vector, ease, turn_between }
 import ../rules/warmth
 import ./brush { Color, Pen, add_circle, add_line, fill, fill_circle, glow, hex, scatter, stroke }
@@ -14,8 +15,7 @@ data Segment { place: Vector, angle: F64, radius: F64 }
 // The size is 1 for a hatchling, and the frost, which also curls it up, runs from 0 to 1.
 pub data Woolly { body: Caterpillar, place: Vector, size: F64, frost: F64 = 0.0 }
 
-// It grows quickly at first, and never quite doubles.
-pub fn size_after(leaves: Int) -> F64 { 1.0 + 0.75 * F64(leaves) / (F64(leaves) + 350.0) }
+pub fn size_after(moults: Moults) -> F64 { 1.0 + 0.1 * F64(moults) }
 
 pub fn Woolly.draw(self, pen: Pen, toward_sun: Vector) {
   segments = @segments()

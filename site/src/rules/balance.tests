@@ -59,7 +59,18 @@ fn nearest_leaf(life: Life) -> Vector? {
     if not is_buried and not life.summer.eaten.has(id) { places.push(leaf.place) }
   }
 
-  nearest(life, places)
+  // It can't find its way round water, and would push at the shore all summer.
+  here = life.summer.caterpillar.place
+  places.sort_by(place => place.distance_to(here).to_int_clamped())
+  places.first_where(place => is_dry_between(life, here, place)) else places.first()
+}
+
+fn is_dry_between(life: Life, from: Vector, to: Vector) -> Bool {
+  for step in 1..=20 {
+    if not life.tundra.land.is_dry(from.blend(to, F64(step) / 20.0)) { return false }
+  }
+
+  true
 }
 
 fn nearest_shelter(life: Life, wintering: Wintering) -> Vector? {

@@ -1,8 +1,14 @@
-// What a leaf is worth.
+// What a leaf is worth, and the moults that growth brings.
 import ./calendar { Day }
 
 const july_1 = 30
 const july_21 = 50
+const growth_per_moult = 200
+const most_moults = 6
+const hatchling_reach = 25
+const reach_per_moult = 3
+
+pub type Moults = Int where 0 <= it <= most_moults
 
 // A sweet leaf is young, then full-grown, and then fading. A bitter one never changes.
 pub table Taste | growth: Int {
@@ -18,3 +24,13 @@ pub fn sweet_taste(day: Day) -> Taste {
 
   if day < july_1 { :young } else if day < july_21 { :full_grown } else { :fading }
 }
+
+pub fn moults_after(growth: Int) -> Moults {
+  require growth >= 0
+  claim 200 * result <= growth and (result == 6 or growth < 200 * (result + 1))
+
+  min(growth / growth_per_moult, most_moults)
+}
+
+// How far from its head a caterpillar can bite, in map units.
+pub fn reach(moults: Moults) -> Int { hatchling_reach + reach_per_moult * moults }

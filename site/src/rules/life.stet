@@ -3,7 +3,7 @@ import json { Json }
 import ./calendar { Day, Depth, first_tick_of, thaw_day, tick_seconds }
 import ./caterpillar { Controls }
 import ./field { is_on_map }
-import ./growth { Taste }
+import ./growth { Taste, moults_after }
 import ./summer { Summer }
 import ./tundra { Spot, Tundra }
 import ./vector { Vector }
@@ -20,7 +20,7 @@ pub data Season {
   leaves: Size,
   trail: List<Vector>,
   // A summer that was saved before leaves gave growth has neither of these.
-  counted_growth: Int? = none,
+  counted_growth: Size? = none,
   eaten: List<Int> = [],
 }
 
@@ -58,6 +58,8 @@ pub type Life {
   claim every id in @summer.eaten { 0 <= id < @tundra.leaves.size }
   claim if @seasons.size == summer_count { @summer.tick == first_tick_of(@summer.thaw) }
   claim identical(@summer.footprints[0], checkpoint(@tundra, @seasons).place)
+  // It has the moults that its earlier summers earned, so this one's growth brings none yet.
+  claim @summer.moults == min(growth_of(@seasons) / 200, 6)
   // A leaf is bitter just when it was eaten in the summer before.
   claim every id: Int {
     @summer.bitter.has(id) == (@seasons.last() is some(last) and last.eaten.has(id))
@@ -69,7 +71,7 @@ fn checkpoint(tundra: Tundra, seasons: [Season]) -> Spot {
 
 fn summer_after(tundra: Tundra, seasons: [Season]) -> Summer {
   last = seasons.last() else return Summer(tundra, tundra.hatching)
-  Summer(tundra, last.end, bitter: last.eaten)
+  Summer(tundra, last.end, moults: moults_after(growth_of(seasons)), bitter: last.eaten)
 }
 
 // A life at the thaw that follows these summers.
@@ -161,6 +163,9 @@ pub fn Life.overwinter(edit self) {
       and @seasons[@seasons.size - 1].growth() == ended.growth
       and identical(@seasons[@seasons.size - 1].trail, ended.footprints + [frozen_at])
   }
+
+  // No moult is ever lost.
+  claim @summer.moults >= ended.moults
 
   // Just the leaves that were eaten grow back bitter.
   claim if is_due {

@@ -89,3 +89,45 @@ test "a leaf is bitter after each summer that it's eaten in, and its neighbor st
   expect life.total_leaves() == 5 and life.total_growth() == 17
   expect life.summer.taste_of(0) == :bitter and Life(tundra).summer.taste_of(0) == :young
 }
+
+// A life among leaves at these distances, whose one earlier summer gave this much growth.
+fn grown_to(growth: Size, distances: [F64]) -> Life {
+  tundra = with_leaves(bare_plain(), distances)
+  earlier = Season { end: tundra.hatching, leaves: growth, trail: [], counted_growth: growth }
+  Life(tundra, seasons: [earlier])
+}
+
+test "each full 200 of growth brings a moult and 3 more units of reach, up to six" {
+  (growth, moults, reach) = each(
+    (0, 0, 25.0),
+    (199, 0, 25.0),
+    (200, 1, 28.0),
+    (1199, 5, 40.0),
+    (1200, 6, 43.0),
+    (2000, 6, 43.0),
+  )
+  var life = grown_to(growth, [reach, reach - 1.0, 0.01 - reach])
+  life.finish_summer(Controls {})
+  expect life.summer.moults == moults and life.summer.eaten.keys() == [1, 2]
+}
+
+test "it only moults in winter, however much it eats, and then maybe twice" {
+  var life = grown_to(each(190, 199), List.filled(44, 5.0) + [25.0, 30.0, 31.0])
+  life.finish_summer(Controls {})
+  expect life.summer.growth == 220 and life.summer.moults == 0 and life.summer.leaf_count() == 44
+  life.overwinter()
+  life.finish_summer(Controls {})
+  expect life.summer.moults == 2 and life.summer.eaten.keys()[44..] == [44, 45]
+}
+
+test "moults don't change how it warms or crawls" {
+  var hatchling = grown_to(0, []), grown = grown_to(each(199, 200, 410, 1200, 2000), [])
+  for posture in [warmth.Posture.resting, :crawling] {
+    for _ in 0..300 {
+      _ = hatchling.advance(Controls { posture })
+      _ = grown.advance(Controls { posture })
+    }
+
+    expect grown.summer.caterpillar == hatchling.summer.caterpillar
+  }
+}

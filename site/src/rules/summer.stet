@@ -1,12 +1,11 @@
 // One summer, from the thaw to the frost.
 import ./calendar { Day, Tick, first_tick_of, frost_tick, thaw_day }
 import ./caterpillar { Caterpillar, Controls }
-import ./growth { Taste, sweet_taste }
+import ./growth { Moults, Taste, reach, sweet_taste }
 import ./tundra { Spot, Tundra }
 import ./vector { Vector }
 import ./willow { Leaf }
 
-const bite_reach = 25.0
 const trail_spacing = 22.0
 
 // Where and when a leaf was eaten.
@@ -16,21 +15,23 @@ pub type Summer {
   pub readonly thaw: Day,
   pub readonly tick: Tick,
   pub readonly caterpillar: Caterpillar,
+  pub readonly moults: Moults,
   // These leaves were eaten in the summer before.
   pub readonly bitter: Set<Int>,
   pub readonly eaten: Set<Int> = Set(),
-  pub readonly growth: Int = 0,
+  pub readonly growth: Size = 0,
   pub readonly footprints: List<Vector>,
 }
   claim not @footprints.is_empty()
   claim @eaten.size <= @growth <= 5 * @eaten.size
 
-pub fn Summer.new(tundra: Tundra, start: Spot, bitter: [Int] = []) -> Summer {
+pub fn Summer.new(tundra: Tundra, start: Spot, moults: Moults = 0, bitter: [Int] = []) -> Summer {
   thaw = thaw_day(tundra.land.snow_depth(start.place))
   Summer {
     thaw,
     tick: first_tick_of(thaw),
     caterpillar: Caterpillar(start),
+    moults,
     bitter: Set.of(bitter),
     footprints: [start.place],
   }
@@ -53,7 +54,7 @@ pub fn Summer.trail(self) -> List<Vector> { @footprints + [@caterpillar.place] }
 // Runs one tick, and returns the leaf that was eaten in it.
 pub fn Summer.advance(edit self, controls: Controls, tundra: Tundra) -> Int? {
   claim if old @is_over() { identical(self, old self) } else { @tick == old @tick + 1 }
-  claim @thaw == old @thaw and identical(@bitter, old @bitter)
+  claim @thaw == old @thaw and @moults == old @moults and identical(@bitter, old @bitter)
 
   // The caterpillar takes just one step, and nothing else moves it or warms it.
   claim if not old @is_over() {
@@ -93,12 +94,13 @@ pub fn Summer.advance(edit self, controls: Controls, tundra: Tundra) -> Int? {
 
   // It eats a leaf whenever it can reach one, and never one that it can't.
   claim if result is some(id) {
-    0 <= id < tundra.leaves.size and can_bite(@caterpillar, tundra.leaves[id], tundra, @tick)
+    0 <= id < tundra.leaves.size
+      and can_bite(@caterpillar, @moults, tundra.leaves[id], tundra, @tick)
   }
 
   claim if result is none and not old @is_over() {
     every id, leaf in tundra.leaves {
-      @eaten.has(id) or not can_bite(@caterpillar, leaf, tundra, @tick)
+      @eaten.has(id) or not can_bite(@caterpillar, @moults, leaf, tundra, @tick)
     }
   }
 
@@ -121,19 +123,20 @@ pub fn Summer.advanced(self, controls: Controls, tundra: Tundra) -> (Summer, Int
 
 fn Summer.leaf_to_eat(self, tundra: Tundra) -> Int? {
   for id, leaf in tundra.leaves {
-    if can_bite(@caterpillar, leaf, tundra, @tick) and not @eaten.has(id) { return id }
+    if can_bite(@caterpillar, @moults, leaf, tundra, @tick) and not @eaten.has(id) { return id }
   }
 
   none
 }
 
-fn can_bite(eater: Caterpillar, leaf: Leaf, tundra: Tundra, tick: Tick) -> Bool {
-  // The leaf is within 25 units, and has melted out at 4 cm a day, and the eater isn't a ball.
-  spec is_near = eater.place.distance_to(leaf.place) < 25.0
+fn can_bite(eater: Caterpillar, moults: Moults, leaf: Leaf, tundra: Tundra, tick: Tick) -> Bool {
+  // The leaf is within 25 units and 3 for each moult, and has melted out at 4 cm a day, and the
+  // eater isn't a ball.
+  spec is_near = eater.place.distance_to(leaf.place) < F64(25 + 3 * moults)
   spec has_melted_out = 60 * tundra.land.snow_depth(leaf.place) <= 4 * tick
   claim result == (is_near and has_melted_out and eater.posture is :resting | :crawling)
 
-  eater.place.distance_to(leaf.place) < bite_reach
+  eater.place.distance_to(leaf.place) < F64(reach(moults))
     and eater.posture != :curled
     and not tundra.land.is_snowy(leaf.place, tick)
 }
