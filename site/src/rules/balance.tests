@@ -8,9 +8,15 @@ import ./sun
 import ./tundra { Tundra }
 import ./vector { Vector }
 
-type Wintering = on_a_ridge | in_a_drift
+type Wintering = on_a_ridge | in_a_drift | anywhere
 
-data Player { basks: Bool, wintering: Wintering, is_basking: Bool = false, shelter: Vector? = none }
+data Player {
+  basks: Bool,
+  wintering: Wintering,
+  prefers_sweet: Bool = false,
+  is_basking: Bool = false,
+  shelter: Vector? = none,
+}
 
 fn sensible_life(seed: u32) -> Life {
   Player { basks: true, wintering: :on_a_ridge }.live_life(seed)
@@ -42,8 +48,13 @@ fn Player.decide(edit self, life: Life) -> Controls {
     return Controls { steering: :toward(body.place + way) }
   }
 
-  if tick >= first_tick_of(62) and @shelter is none { @shelter = nearest_shelter(life, @wintering) }
-  target = @shelter else nearest_leaf(life) else return Controls {}
+  is_time_to_climb = tick >= first_tick_of(62) and life.seasons.size < 6 and @wintering != :anywhere
+  if is_time_to_climb and @shelter is none { @shelter = nearest_shelter(life, @wintering) }
+  is_fussy = @prefers_sweet and tick < first_tick_of(50)
+  target = @shelter
+    else nearest_leaf(life, is_fussy)
+    else nearest_leaf(life, false)
+    else return Controls {}
   is_there = body.place.distance_to(target) < 10.0
   Controls { steering: :toward(target), posture: if is_there { :resting } else { :crawling } }
 }
@@ -52,9 +63,10 @@ fn nearest(life: Life, places: [Vector]) -> Vector? {
   places.min_by(place => place.distance_to(life.summer.caterpillar.place).to_int_clamped())
 }
 
-fn nearest_leaf(life: Life) -> Vector? {
+fn nearest_leaf(life: Life, must_be_sweet: Bool) -> Vector? {
   var places = List<Vector>()
   for id, leaf in life.tundra.leaves {
+    if must_be_sweet and life.summer.taste_of(id) == :bitter { continue }
     is_buried = life.tundra.land.is_snowy(leaf.place, life.summer.tick)
     if not is_buried and not life.summer.eaten.has(id) { places.push(leaf.place) }
   }
@@ -82,6 +94,7 @@ fn nearest_shelter(life: Life, wintering: Wintering) -> Vector? {
       place => land.is_dry(place) and match wintering {
         :on_a_ridge => land.snow_depth(place) < 12
         :in_a_drift => land.snow_depth(place) > 110
+        :anywhere => false
       }
     ),
   )
@@ -93,4 +106,14 @@ test "basking beats never basking, and heading for thin snow beats heading for a
   hasty = Player { basks: false, wintering: :on_a_ridge }.live_life(seed).total_leaves()
   buried = Player { basks: true, wintering: :in_a_drift }.live_life(seed).total_leaves()
   expect wise > hasty * 11 / 10 and wise > buried * 11 / 10
+}
+
+fn growth_on_twenty_islands(wintering: Wintering) -> Int {
+  player = Player { basks: true, wintering, prefers_sweet: true }
+  List.filled_by(20, i => player.live_life(u32(i + 1)).total_growth()).sum()
+}
+
+test "climbing to thin snow gives over a tenth more growth than eating until the frost" {
+  set_time_limit(300s)
+  expect 10 * growth_on_twenty_islands(:on_a_ridge) > 11 * growth_on_twenty_islands(:anywhere)
 }
