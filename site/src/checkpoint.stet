@@ -92,9 +92,9 @@ live saved = storage.slot(
   on.outside_change: note_outside_change(),
 )
 
-live record = storage.slot("most leaves", 0)
+live record = storage.slot("most growth", 0)
 
-// The most leaves that any moth has eaten.
+// The most growth that any moth has had.
 pub live best = @record.value
 
 pub fn load() -> Life { @saved.value.restore() }
@@ -126,4 +126,4 @@ pub fn save(life: Life) {
   @saved.change(it => it = copy checkpoint)
 }
 
-pub fn record_moth(leaves: Int) { @record.change(it => it = max(it, leaves)) }
+pub fn record_moth(growth: Int) { @record.change(it => it = max(it, growth)) }

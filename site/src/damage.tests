@@ -37,13 +37,13 @@ fn store_winter(tab: BrowserTab, season: Season) {
 test "a save that play couldn't have made gives a new life, and the best total stays"
     with test_tabs {
   tab = open_game()
-  tab.store(:local, "most leaves", "900")
+  tab.store(:local, "most growth", "900")
   store_winter(tab, each_impossible_winter())
   tab.reload()
   expect tab.is_visible("Hatch") and not tab.is_visible("Continue from winter 1")
   tab.click("Hatch")
   expect tab.is_visible("Summer 1 of 7") and panel(tab, "Calendar")[0] == "June 15"
-  expect snow_here(tab) == 55 and tab.stored(:local, "most leaves") == "900"
+  expect snow_here(tab) == 55 and tab.stored(:local, "most growth") == "900"
 }
 
 test "a summer that ate every leaf on the island loads" with test_tabs {

@@ -117,6 +117,14 @@ task follow_checkpoint {
   enter(:title)
 }
 
+// A moth that was saved before there was growth set no record at its last frost.
+task record_saved_moth {
+  run while @life.is_moth()
+  restart on @life.total_growth()
+
+  if @life.total_growth() > checkpoint.best { checkpoint.record_moth(@life.total_growth()) }
+}
+
 pub fn pass_time(seconds: F64, controls: Controls) {
   @phase_seconds += seconds
   match @phase {
@@ -152,7 +160,7 @@ fn freeze() {
   var next_year = copy @life
   next_year.overwinter()
   checkpoint.save(next_year)
-  if next_year.is_moth() { checkpoint.record_moth(next_year.total_leaves()) }
+  if next_year.is_moth() { checkpoint.record_moth(next_year.total_growth()) }
   chimes.frost()
   enter(:freezing)
 }

@@ -54,7 +54,7 @@ fn moth_at(setting: Scene, journey: Flight, time: F64) -> Moth {
   Moth {
     place: journey.place(time) else cocoon,
     heading: course.angle(),
-    size: F64(flight.wingspan(setting.life.total_leaves())) / 40.0 * enlargement,
+    size: F64(flight.wingspan(setting.life.total_growth())) / 40.0 * enlargement,
     spread: ease(0.6, unfolding_seconds - 0.4, time) * beat,
   }
 }

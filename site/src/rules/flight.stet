@@ -75,12 +75,12 @@ fn Flight.along_route(self, progress: F64) -> Vector {
 }
 
 // In millimeters.
-pub fn wingspan(leaves: Int) -> Int { 28 + leaves / 30 }
+pub fn wingspan(growth: Int) -> Int { 28 + growth / 70 }
 
-pub table description(leaves: Int) -> Str {
-  0..=149   => "A wisp of a moth"
-  150..=349 => "A slender moth"
-  350..=549 => "A sturdy moth"
-  550..=749 => "A splendid moth"
-  else      => "A magnificent moth"
+pub table description(growth: Int) -> Str {
+  0..=299     => "A wisp of a moth"
+  300..=699   => "A slender moth"
+  700..=1199  => "A sturdy moth"
+  1200..=1799 => "A splendid moth"
+  else        => "A magnificent moth"
 }

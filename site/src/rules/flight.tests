@@ -88,3 +88,16 @@ test "it flies over all the ground that was really crawled, and nowhere else" {
   expect is_at(flight, 0.0, life.summer.caterpillar.place.x, life.summer.caterpillar.place.y)
   expect is_at(flight, flight.seconds(), life.tundra.hatching.place.x, life.tundra.hatching.place.y)
 }
+
+test "growth decides the moth's wingspan, and what it's called" {
+  expect [0, 69, 70, 1054].map(wingspan) == [28, 28, 29, 43]
+  for (least, most, name) in [
+    (0, 299, "A wisp of a moth"),
+    (300, 699, "A slender moth"),
+    (700, 1199, "A sturdy moth"),
+    (1200, 1799, "A splendid moth"),
+    (1800, 20_000, "A magnificent moth"),
+  ] {
+    expect description(least) == name and description(most) == name
+  }
+}

@@ -27,7 +27,7 @@ view Swatch(summer: Int) {
   <span class="swatch summer-{summer}" aria-hidden="true"></span>
 }
 
-data Line { summer: Int, woke: Text, leaves: Int, snow: Text }
+data Line { summer: Int, woke: Text, leaves: Int, growth: Int, snow: Text }
 Line is fields.Fields
 
 fn lines_of(story: Life) -> List<Line> {
@@ -35,20 +35,22 @@ fn lines_of(story: Life) -> List<Line> {
     summer: index + 1,
     woke: date(story.thaw_of(index)),
     leaves: story.seasons[index].leaves,
+    growth: story.seasons[index].growth(),
     snow: "{story.tundra.land.snow_depth(story.seasons[index].end.place)} cm",
   })
 }
 
 pub view EndingCard() {
-  live leaves = game.life.total_leaves()
+  live growth = game.life.total_growth()
 
   <section class="sheet panel beside" aria-label="Ending" tabindex="-1" autofocus>
     <h2>"After seven summers"</h2>
-    <h1>{flight.description(@leaves)}</h1>
+    <h1>{flight.description(@growth)}</h1>
     <dl>
-      <div><dt>"Leaves eaten"</dt><dd>"{@leaves}"</dd></div>
-      <div><dt>"Wingspan"</dt><dd>"{flight.wingspan(@leaves)} mm"</dd></div>
-      <div><dt>"Your best"</dt><dd>"{max(checkpoint.best, @leaves)}"</dd></div>
+      <div><dt>"Leaves eaten"</dt><dd>"{game.life.total_leaves()}"</dd></div>
+      <div><dt>"Growth"</dt><dd>{@growth.with_commas()}</dd></div>
+      <div><dt>"Wingspan"</dt><dd>"{flight.wingspan(@growth)} mm"</dd></div>
+      <div><dt>"Your best"</dt><dd>{max(checkpoint.best, @growth).with_commas()}</dd></div>
     </dl>
     <div class="choices">
       <button class="primary" on.click={game.hatch_on_new_island()}>"New island"</button>
@@ -64,6 +66,7 @@ view Summers() {
     data_table.column("summer", "Summer", sortable: false),
     data_table.column("woke", "Woke", sortable: false),
     data_table.column("leaves", "Leaves", sortable: false, numeric: true),
+    data_table.column("growth", "Growth", sortable: false, numeric: true),
     data_table.column("snow", "Froze under", sortable: false, numeric: true),
   ]
   live table = data_table.table(lines_of(game.life), line => "{line.summer}", @columns)

@@ -1,5 +1,9 @@
+import json
 import test_tabs { BrowserTab, TestColor, css, role, wait }
-import ../helpers { color_near_middle, figures, open_saved, panel, stage, wait_for_winter }
+import ../checkpoint { Checkpoint }
+import ../helpers {
+  color_near_middle, figures, open_game, open_saved, panel, stage, wait_for_winter,
+}
 import ../paint/camera
 import ../rules/caterpillar { Controls }
 import ../rules/life { Season }
@@ -9,12 +13,13 @@ import ../rules/vector { Vector }
 with test_tabs
 
 // Each summer goes 100 units further east from where the caterpillar hatched, and eats 10 more
-// leaves than the one before.
+// leaves than the one before, which give 5 less than three times as much growth.
 fn eastward(count: Int) -> List<Season> {
   start = Tundra(7).hatching.place
   List.filled_by(count, summer => {
     trail = List.filled_by(11, step => start + Vector { x: F64(100 * summer + 10 * step) })
-    Season { end: Spot { place: trail[10], heading: 0.0 }, leaves: 10 * (summer + 1), trail }
+    (end, leaves) = (Spot { place: trail[10], heading: 0.0 }, 10 * (summer + 1))
+    Season { end, leaves, trail, counted_growth: 3 * leaves - 5 }
   })
 }
 
@@ -34,7 +39,7 @@ test "the moth flies back over every summer, last to first, and then lands" {
     wait(1100ms)
   }
 
-  expect tab.is_visible("A slender moth") and figures(tab) == ["280", "37 mm", "280"]
+  expect tab.is_visible("A sturdy moth") and figures(tab) == ["280", "805", "39 mm", "805"]
 }
 
 // No trail or winter's mark is this pale, and dusk darkens even the snow.
@@ -59,7 +64,13 @@ test "the table gives each summer's thaw from the snow of the winter before" {
   for summer, season in eastward(7) {
     woke = date((snow + 3) / 4)
     snow = land.snow_depth(season.end.place)
-    expected.extend(["{summer + 1}", woke, "{10 * (summer + 1)}", "{snow} cm"])
+    expected.extend([
+      "{summer + 1}",
+      woke,
+      "{10 * (summer + 1)}",
+      "{30 * summer + 25}",
+      "{snow} cm",
+    ])
   }
 
   expect tab.texts(css("tbody td")) == expected
@@ -88,19 +99,21 @@ test "the seventh summer ends in a moth, whose record is kept" {
   tab.key_down("up")
   wait_for_winter(tab)
   tab.key_up("up")
-  total = 210 + (figures(tab)[0].to_int() else panic("it's a number"))
-  expect total > 210
+  var model = Life(Tundra(7), seasons: eastward(6))
+  while not model.summer.is_over() { _ = model.advance(Controls { posture: :crawling }) }
+  (leaves, growth) = (210 + model.summer.leaf_count(), 600 + model.summer.growth)
+  expect growth > 600 and tab.stored(:local, "most growth") == "{growth}"
   tab.reload()
   tab.click("Continue from winter 7")
   tab.click("Take wing")
   tab.click("Skip")
-  expect figures(tab)[0] == "{total}" and tab.stored(:local, "most leaves") == "{total}"
+  expect figures(tab)[..2] == ["{leaves}", "{growth}"] and figures(tab)[3] == "{growth}"
 }
 
 test "the ending lights up the trail that was just crawled, and a worse moth sets no record" {
   set_time_limit(180s)
   tab = open_saved(eastward(6))
-  tab.store(:local, "most leaves", "900")
+  tab.store(:local, "most growth", "900")
   tab.click("Continue from winter 6")
   tab.click(css(".winter button"))
   tab.key_down("up")
@@ -108,7 +121,7 @@ test "the ending lights up the trail that was just crawled, and a worse moth set
   tab.key_up("up")
   tab.click("Take wing")
   tab.click("Skip")
-  expect figures(tab)[2] == "900" and tab.stored(:local, "most leaves") == "900"
+  expect figures(tab)[3] == "900" and tab.stored(:local, "most growth") == "900"
 
   // This is where the same crawl is at every tick, worked out without the page or its footprints.
   var model = Life(Tundra(7), seasons: eastward(6))
@@ -134,9 +147,9 @@ test "the ending lights up the trail that was just crawled, and a worse moth set
 
 test "a better record from before is still the best" {
   tab = take_wing()
-  tab.store(:local, "most leaves", "900")
+  tab.store(:local, "most growth", "900")
   tab.click("Skip")
-  expect figures(tab) == ["280", "37 mm", "900"]
+  expect figures(tab) == ["280", "805", "39 mm", "900"]
 }
 
 test "a new life starts afresh, on the same island or another" {
@@ -151,4 +164,24 @@ test "a new life starts afresh, on the same island or another" {
   tab.reload()
   tab.click("Hatch")
   expect panel(tab, "Forecast") == forecast
+}
+
+test "a moth that was saved before there was growth has 2 for each leaf, and is the best so far" {
+  set_time_limit(120s)
+  end = `"end":{"place":{"x":2000,"y":1300},"heading":0}`
+  seasons = [77, 75, 75, 75, 75, 75, 75].map(leaves => "\{{end},\"leaves\":{leaves},\"trail\":[]}")
+  tab = open_game()
+  tab.store(:local, "most leaves", "1200")
+  tab.store(:local, "checkpoint", "\{\"seed\":7,\"seasons\":[{seasons.join(",")}]}")
+  tab.reload()
+  for button in ["Continue from winter 7", "Take wing", "Skip"] { tab.click(button) }
+  expect tab.is_visible("A sturdy moth") and figures(tab) == ["527", "1,054", "43 mm", "1,054"]
+  expect tab.texts(css("tbody td"))[..5] == ["1", "June 15", "77", "154", "86 cm"]
+
+  // It's still the best when a smaller moth has taken its place.
+  tab.click("Same island")
+  tab.store(:local, "checkpoint", json.encode(Checkpoint { seasons: eastward(7) }))
+  tab.reload()
+  for button in ["Continue from winter 7", "Take wing", "Skip"] { tab.click(button) }
+  expect figures(tab) == ["280", "805", "39 mm", "1,054"]
 }
