@@ -85,6 +85,8 @@ dialog h1 { font-weight: 400 }
 .sheet h1 { margin: 0; font: 400 clamp(1.4rem, 5vw, 1.9rem) / 1.15 var(--font-heading) }
 .sheet h2 { margin-bottom: -0.6rem }
 .sheet > p { color: var(--quiet); text-wrap: balance }
+.sheet .moult { color: var(--paper) }
+.sheet .moult strong { color: var(--sun) }
 .sheet button { min-height: 2.75rem; font-size: 1rem }
 .sheet dl { display: flex; justify-content: space-around; gap: 0.8rem; margin: 0 }
 .sheet dl div { display: grid; align-content: space-between }

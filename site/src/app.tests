@@ -14,7 +14,7 @@ fn is_dark(color: TestColor) -> Bool { color.r < 110 and color.g < 70 and color.
 
 test "the first summer begins on the day that the snow there allows" {
   tab = hatch()
-  expect panel(tab, "Forecast") == ["Thaw June 15", "55 cm of snow"]
+  expect panel(tab, "Forecast") == ["Thaw June 15", "55 cm of snow", "16 days of June"]
   expect panel(tab, "Calendar") == ["June 15", "56 days to the frost"]
   expect panel(tab, "Warmth") == ["3 °C", "Crawls at 19% speed"]
   expect panel(tab, "Leaves") == ["0", "0 in all"]
@@ -144,10 +144,11 @@ test "the next summer begins where this one froze, on the date that was forecast
   hold(tab, "up", 8s)
   wait(1s)
   (eaten, snow, forecast) = (leaves(tab), snow_here(tab), panel(tab, "Forecast"))
+  growth = panel(tab, "Growth")[0]
   expect eaten > 0 and snow != 55
   thaw = "June {1 + (snow + 3) / 4}"
   wait_for_winter(tab)
-  expect figures(tab) == ["{eaten}", "{snow} cm", thaw]
+  expect figures(tab) == ["{eaten}", growth, "{snow} cm", thaw]
   tab.click("Wake on {thaw}")
   expect tab.is_visible("Summer 2 of 7") and panel(tab, "Calendar")[0] == thaw
   expect panel(tab, "Forecast") == forecast and forecast[0] == "Thaw {thaw}"

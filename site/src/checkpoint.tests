@@ -52,7 +52,8 @@ test "a frost on a new island saves that island and the trail, and a reload wake
   expect stored(tab) == Checkpoint { seed, seasons: expected.seasons }
   tab.click("Continue from winter 1")
   thaw = date(expected.summer.thaw)
-  expect figures(tab) == ["{expected.total_leaves()}", "{expected.snow_here()} cm", thaw]
+  expect figures(tab)
+    == ["{expected.total_leaves()}", "{expected.total_growth()}", "{expected.snow_here()} cm", thaw]
   tab.click("Wake on {thaw}")
   expect panel(tab, "Calendar")[0] == thaw
 }
@@ -76,7 +77,7 @@ test "a reload finds the snow of the island that was saved, and not the first is
   tab.store(:local, "checkpoint", json.encode(Checkpoint { seed: 2, seasons }))
   tab.reload()
   tab.click("Continue from winter 1")
-  expect figures(tab) == ["31", "{snow} cm", date((snow + 3) / 4)]
+  expect figures(tab) == ["31", "62", "{snow} cm", date((snow + 3) / 4)]
 }
 
 test "with two tabs, a life that one of them hatches goes on in the other, and is saved whole" {
@@ -125,7 +126,7 @@ test "whatever a tab is doing, it takes up the life that another tab saves" {
   wait(4s)
   tab.click("Continue from winter 3")
   snow = Tundra(2).land.snow_depth(newer.seasons[2].end.place)
-  expect figures(tab) == ["31", "{snow} cm", date((snow + 3) / 4)]
+  expect figures(tab) == ["31", "62", "{snow} cm", date((snow + 3) / 4)]
   tab.click(css(".winter button"))
   expect tab.is_visible("Summer 4 of 7") and panel(tab, "Leaves") == ["0", "93 in all"]
   expect stored(tab) == newer

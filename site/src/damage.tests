@@ -49,7 +49,7 @@ test "a save that play couldn't have made gives a new life, and the best total s
 test "a summer that ate every leaf on the island loads" with test_tabs {
   tab = open_saved([winter(leaves: 376)])
   tab.click("Continue from winter 1")
-  expect figures(tab) == ["376", "86 cm", "June 23"]
+  expect figures(tab) == ["376", "752", "86 cm", "June 23"]
 }
 
 // The snow that it reaches by crawling straight on from this winter.

@@ -81,7 +81,7 @@ test "a key that's let go during a pause doesn't stick, and the keys work afterw
 test "a reload in the middle of a summer goes back to the checkpoint" {
   tab = open_saved([first_summer()])
   tab.click("Continue from winter 1")
-  expect figures(tab) == ["31", "55 cm", "June 15"]
+  expect figures(tab) == ["31", "62", "55 cm", "June 15"]
   expect tab.is_visible("Your next summer will last 56 days, of a possible 70.")
   tab.click("Wake on June 15")
   wait(2s)

@@ -7,7 +7,7 @@ import ./vector { Vector }
 // The frost is announced this many days ahead.
 pub const warning_days = 14
 
-const deep_snow = 40
+const deep_snow = 20
 const chilly = 13_000
 const toasty = 26_000
 

@@ -38,3 +38,9 @@ test "the last two weeks are about where to freeze, except in the last summer" {
   last_summer = Life(bare_plain(), seasons: List.filled(6, season))
   expect for_life(last_summer.after(60 * 60, Controls {})) == :last_meal
 }
+
+test "ten days before the frost, 19 cm is thin, and 20 cm is worth a climb" {
+  (snow, advice) = each((19.0, Advice.stay_here), (20.0, Advice.leave_drift))
+  life = Life(island(_ => 50.0, _ => snow)).after(55 * 60, Controls {})
+  expect days_until_frost(life.summer.day()) == 10 and for_life(life) == advice
+}

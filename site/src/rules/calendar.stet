@@ -3,6 +3,7 @@
 pub const ticks_per_second = 60
 pub const tick_seconds = 1.0 / 60.0
 pub const ticks_per_day = 60
+pub const july_1 = 30
 pub const frost_day = 70
 pub const frost_tick = frost_day * ticks_per_day
 pub const deepest_snow = 140
@@ -52,6 +53,9 @@ pub proof fn deeper_snow_thaws_later(shallow: Depth, deep: Depth) {
 }
 
 pub fn days_until_frost(day: Day) -> Int { frost_day - day }
+
+// How many days of June a summer has, if it begins on this day.
+pub fn days_of_june(thaw: Day) -> Int { max(july_1 - thaw, 0) }
 
 pub fn date(day: Day) -> Text {
   match day {

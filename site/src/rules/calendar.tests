@@ -16,3 +16,7 @@ test "a day lasts one second" {
   expect day_of(ticks_per_second - 1) == 0 and day_of(ticks_per_second) == 1
   expect F64(ticks_per_second) * tick_seconds == 1.0
 }
+
+test "bare ground gives all 30 days of June, and 117 cm of snow gives none" {
+  expect [0, 55, 116, 117, 140].map(depth => days_of_june(thaw_day(depth))) == [30, 16, 1, 0, 0]
+}

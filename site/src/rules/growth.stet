@@ -1,7 +1,6 @@
 // What a leaf is worth, and the moults that growth brings.
-import ./calendar { Day }
+import ./calendar { Day, july_1 }
 
-const july_1 = 30
 const july_21 = 50
 const growth_per_moult = 200
 const most_moults = 6
@@ -30,6 +29,18 @@ pub fn moults_after(growth: Int) -> Moults {
   claim 200 * result <= growth and (result == 6 or growth < 200 * (result + 1))
 
   min(growth / growth_per_moult, most_moults)
+}
+
+// How much more growth the next moult needs, if one is left.
+pub fn growth_to_next_moult(growth: Int) -> Int? {
+  require growth >= 0
+  claim match result {
+    some(more) => 1 <= more <= 200 and (growth + more) % 200 == 0 and growth + more <= 1200
+    none => growth >= 1200
+  }
+
+  moults = moults_after(growth)
+  if moults == most_moults { none } else { growth_per_moult * (moults + 1) - growth }
 }
 
 // How far from its head a caterpillar can bite, in map units.

@@ -97,6 +97,12 @@ pub fn Life.total_growth(self) -> Int { growth_of(@seasons) + @summer.growth }
 
 fn growth_of(seasons: [Season]) -> Int { seasons.sum(season => season.growth()) }
 
+// The moults of the latest winter.
+pub fn Life.new_moults(self) -> Int {
+  if @seasons.is_empty() { return 0 }
+  @summer.moults - moults_after(growth_of(@seasons[..@seasons.size - 1]))
+}
+
 // Runs one tick, and returns the leaf that was eaten in it.
 pub fn Life.advance(edit self, controls: Controls) -> Int? {
   claim @total_leaves() == old @total_leaves() + (if result is none { 0 } else { 1 })
@@ -164,8 +170,9 @@ pub fn Life.overwinter(edit self) {
       and identical(@seasons[@seasons.size - 1].trail, ended.footprints + [frozen_at])
   }
 
-  // No moult is ever lost.
+  // No moult is ever lost, and the winter's card is told of just those that are gained.
   claim @summer.moults >= ended.moults
+  claim if is_due { @new_moults() == @summer.moults - ended.moults }
 
   // Just the leaves that were eaten grow back bitter.
   claim if is_due {

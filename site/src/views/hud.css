@@ -4,7 +4,7 @@
   display: grid;
   grid-template:
     "calendar . pause" auto
-    "calendar . leaves" auto
+    "calendar . meals" auto
     "curl . forecast" 1fr
     "warmth advice forecast" auto
     / 13rem minmax(0, 1fr) 13rem;
@@ -15,10 +15,11 @@
   animation: fade-in 0.8s;
 }
 
-section { padding: 0.7rem 0.9rem }
+section.panel, .meals { padding: 0.7rem 0.9rem }
 
 .calendar { grid-area: calendar; align-self: start }
-.leaves { grid-area: leaves; justify-self: end; align-self: start; min-width: 7rem }
+.meals { grid-area: meals; align-self: start; display: grid; grid-template-columns: 1fr 1fr }
+.worth { grid-column: span 2 }
 .warmth { grid-area: warmth; align-self: end }
 .forecast { grid-area: forecast; align-self: end }
 .advice { grid-area: advice; place-self: end center }
@@ -46,6 +47,7 @@ section { padding: 0.7rem 0.9rem }
 .forecast .figure { font-size: 1.25rem }
 .forecast canvas { display: block; width: 100%; margin: 0.2rem 0 0.5rem; border-radius: 0.4rem }
 .leaves .figure { color: #b5e87a }
+.growth .figure { color: var(--sun) }
 
 .detail {
   color: var(--quiet);
@@ -104,7 +106,7 @@ section { padding: 0.7rem 0.9rem }
 
 @media (width < 46rem), (height < 30rem) {
   .hud { grid-template-columns: 9.2rem minmax(0, 1fr) 9.2rem; gap: 0.4rem; padding: var(--edge) }
-  section { padding: 0.45rem 0.6rem }
+  section.panel, .meals { padding: 0.45rem 0.6rem }
   h2 { font-size: 0.62rem; letter-spacing: 0.06em }
   .figure { font-size: 1.2rem }
   .forecast .figure { font-size: 1rem }
@@ -118,7 +120,7 @@ section { padding: 0.7rem 0.9rem }
     grid-template-rows: auto auto 1fr auto min-content;
     grid-template-areas:
       "calendar . pause"
-      "calendar . leaves"
+      "calendar . meals"
       "advice advice advice"
       "curl . forecast"
       "warmth . forecast";

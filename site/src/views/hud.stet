@@ -5,14 +5,15 @@ import ../game
 import ../input
 import ../paint/minimap
 import ../rules/advice
-import ../rules/calendar { date, days_until_frost, frost_day, thaw_day }
+import ../rules/calendar { date, days_of_june, days_until_frost, frost_day, thaw_day }
+import ../rules/growth { sweet_taste }
 import ../rules/life { summer_count }
 import ../rules/warmth
 
 pub view Hud() {
   <div class="hud">
     <Calendar/>
-    <Leaves/>
+    <Meals/>
     <Thermometer/>
     <Forecast/>
     <Advice/>
@@ -41,14 +42,24 @@ view Calendar() {
   </section>
 }
 
-view Leaves() {
+view Meals() {
   live count = game.life.summer.leaf_count()
+  live growth = game.life.summer.growth
+  live taste = sweet_taste(game.life.summer.day())
 
-  <section class="panel leaves" aria-label="Leaves">
-    <h2>"Leaves"</h2>
-    <p class="figure bump" key={@count}><Icon name={icons.leaf}/>"{@count}"</p>
-    <p class="detail">"{game.life.total_leaves()} in all"</p>
-  </section>
+  <div class="panel meals">
+    <section class="leaves" aria-label="Leaves">
+      <h2>"Leaves"</h2>
+      <p class="figure bump" key={@count}><Icon name={icons.leaf}/>"{@count}"</p>
+      <p class="detail">"{game.life.total_leaves()} in all"</p>
+    </section>
+    <section class="growth" aria-label="Growth">
+      <h2>"Growth"</h2>
+      <p class="figure bump" key={@growth}>{@growth.with_commas()}</p>
+      <p class="detail">"{game.life.total_growth().with_commas()} in all"</p>
+    </section>
+    <p class="detail worth">"A sweet leaf gives {@taste.growth}"</p>
+  </div>
 }
 
 view Thermometer() {
@@ -78,6 +89,9 @@ view Forecast() {
     <h2>"If you froze here"</h2>
     <p class="figure">"Thaw {date(thaw_day(@snow))}"</p>
     <p class="detail">"{@snow} cm of snow"</p>
+    if game.life.seasons.size < summer_count - 1 {
+      <p class="detail">"{days_of_june(thaw_day(@snow)).with_noun("day", "days")} of June"</p>
+    }
   </section>
 }
 
