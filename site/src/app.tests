@@ -1,7 +1,7 @@
 import test_tabs { BrowserTab, TestColor, css, role, wait }
 import ./helpers {
-  color_near_middle, degrees, figures, hatch, hold, leaves, open_game, panel, snow_here, stage,
-  wait_for_winter,
+  color_near_middle, color_on_map, degrees, figures, hatch, hold, leaves, open_game, panel,
+  snow_here, stage, wait_for_winter,
 }
 import ./rules/caterpillar { Controls }
 import ./rules/life { Life }
@@ -97,12 +97,6 @@ test "the curl button curls it only while it's held" {
   tab.pointer_up()
   wait(1s)
   expect tab.attribute("Hold to curl", "aria-pressed") == "false"
-}
-
-fn color_on_map(tab: BrowserTab, place: Vector) -> TestColor {
-  map = role(:img, "A map of the island, where deeper drifts are whiter")
-  pixel = place * (tab.bounding_box(map).width / 4200.0)
-  tab.color_at(map, pixel.x, pixel.y)
 }
 
 test "the map marks where the caterpillar is" {

@@ -179,5 +179,6 @@ fn note_bite(leaf_id: Int) {
   tick = @life.summer.tick
   @bites.retain(bite => tick - bite.tick < 3 * calendar.ticks_per_second)
   chimes.bite(@bites.size)
-  @bites.push(Bite { place: @life.tundra.leaves[leaf_id].place, tick })
+  taste = @life.summer.taste_of(leaf_id)
+  @bites.push(Bite { place: @life.tundra.leaves[leaf_id].place, tick, taste })
 }

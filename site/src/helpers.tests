@@ -5,6 +5,7 @@ import ./checkpoint { Checkpoint }
 import ./game { Phase }
 import ./rules/life { Season, Seasons }
 import ./rules/tundra { Tundra }
+import ./rules/vector { Vector }
 
 pub const stage = "The tundra"
 
@@ -43,6 +44,12 @@ pub fn leaves(tab: BrowserTab) -> Int { first_number(panel(tab, "Leaves")[0]) }
 // The color at this many pixels from the middle of the screen.
 pub fn color_near_middle(tab: BrowserTab, x: F64, y: F64) -> TestColor {
   tab.color_at(role(:img, stage), 220.0 + x, 220.0 + y)
+}
+
+pub fn color_on_map(tab: BrowserTab, place: Vector) -> TestColor {
+  map = role(:img, "A map of the island, where deeper drifts are whiter")
+  pixel = place * (tab.bounding_box(map).width / 4200.0)
+  tab.color_at(map, pixel.x, pixel.y)
 }
 
 // The figures on the card that's showing.

@@ -1,15 +1,16 @@
-// Marks round the caterpillar that show how to bask, and the crumbs of its meals.
+// Marks round the caterpillar that show how to bask, and what each bite gave.
 import browser
 import math { pi, tau }
 import ../rules/calendar
 import ../rules/sun
 import ../rules/summer { Bite, Summer }
 import ../rules/tundra { Tundra }
-import ../rules/vector { Vector }
+import ../rules/vector { Vector, ease }
 import ./brush { Pen, add_circle, add_line, fill, fill_circle, hex, scatter, stroke }
 import ./willows
 
 const crumb_ticks = 40
+const gift_ticks = 75
 
 // A small sun, with rays that grow as the body catches more of them, and a line to lie along.
 pub fn draw_sundial(pen: Pen, center: Vector, radius: F64, summer: Summer, tundra: Tundra) {
@@ -59,6 +60,25 @@ pub fn draw_crumbs(pen: Pen, bites: [Bite], summer: Summer) {
       add_circle(pen, bite.place + flight, 3.4 * (1.0 - age))
     }
 
-    fill(pen, willows.leaf_color(summer).css())
+    fill(pen, willows.leaf_color(bite.taste).css())
   }
+}
+
+// The growth that each bite gave floats up from where its leaf was.
+pub fn draw_gifts(pen: Pen, bites: [Bite], summer: Summer) {
+  for bite in bites {
+    age = F64(summer.tick - bite.tick) / F64(gift_ticks)
+    if age >= 1.0 { continue }
+    (label, place) = ("+{bite.taste.growth}", bite.place - Vector { y: 16.0 + 34.0 * age })
+    pen.global_alpha = ease(1.0, 0.7, age)
+    pen.font = "700 22px system-ui, sans-serif"
+    pen.text_align = :center
+    pen.stroke_style = "#10182e"
+    pen.line_width = 5
+    pen.stroke_text(label, place.x, place.y)
+    pen.fill_style = willows.leaf_color(bite.taste).blend(hex(0xffffff), 0.55).css()
+    pen.fill_text(label, place.x, place.y)
+  }
+
+  pen.global_alpha = 1
 }

@@ -1,4 +1,5 @@
-// A small map of the island, which shows how deep the snow drifts and where leaves are left.
+// A small map of the island, which shows how deep the snow drifts and which leaves are sweet,
+// bitter or eaten.
 import browser
 import ../rules/field { columns, map_size, rows }
 import ../rules/land { Land }
@@ -21,12 +22,10 @@ pub fn draw(pen: Pen, drifts: HTMLCanvasElement, life: Life) {
   pen.set_transform(scale, 0, 0, scale, 0, 0)
   pen.line_join = :round
   pen.draw_image(drifts, 0, 0, map_size.x, map_size.y)
-  pen.begin_path()
-  for id, leaf in life.tundra.leaves {
-    if not life.summer.eaten.has(id) { pen.rect(leaf.place.x - 15.0, leaf.place.y - 15.0, 30, 30) }
-  }
-
-  fill(pen, "#3fae2a")
+  summer = life.summer
+  draw_leaves(pen, life, "#14161c", id => summer.eaten.has(id))
+  draw_leaves(pen, life, "#c23cf0", id => not summer.eaten.has(id) and summer.bitter.has(id))
+  draw_leaves(pen, life, "#3fae2a", id => not summer.eaten.has(id) and not summer.bitter.has(id))
   pen.begin_path()
   add_path(pen, life.summer.trail())
   stroke(pen, "#4a1d08", 20.0)
@@ -34,4 +33,13 @@ pub fn draw(pen: Pen, drifts: HTMLCanvasElement, life: Life) {
   add_circle(pen, life.summer.caterpillar.place, 75.0)
   fill(pen, "#ff6a1f")
   stroke(pen, "#ffffff", 30.0)
+}
+
+fn draw_leaves(pen: Pen, life: Life, color: Str, is_drawn: fn(Int) -> Bool) {
+  pen.begin_path()
+  for id, leaf in life.tundra.leaves {
+    if is_drawn(id) { pen.rect(leaf.place.x - 15.0, leaf.place.y - 15.0, 30, 30) }
+  }
+
+  fill(pen, color)
 }

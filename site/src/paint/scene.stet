@@ -48,6 +48,7 @@ pub fn Scene.draw_summer(
 
   caterpillar.draw(pen, Vector.toward(sun.bearing(summer.tick)))
   guide.draw_crumbs(pen, bites, summer)
+  guide.draw_gifts(pen, bites, summer)
   pen.restore()
   light.draw_glare(pen, @camera.screen, summer.tick)
   weather.draw_snowfall(pen, @camera.screen, weather.nearness_of_frost(summer.tick), @seconds)

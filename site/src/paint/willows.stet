@@ -1,17 +1,20 @@
 // Willows, and the leaves that are left on them.
 import browser
+import ../rules/growth { Taste, sweet_taste }
 import ../rules/summer { Summer }
 import ../rules/tundra { Tundra }
 import ../rules/vector { Vector }
 import ../rules/willow { Leaf, Willow }
 import ./brush { Color, Pen, add_circle, add_line, add_path, fill, hex, stroke }
 import ./camera { Camera }
-import ./ground
 
 const leaf_length = 27.0
 
-pub fn leaf_color(summer: Summer) -> Color {
-  hex(0x7fd13f).blend(hex(0xf5cf3c), ground.autumn_share(summer.tick))
+pub table leaf_color(taste: Taste) -> Color {
+  :young      => hex(0x7fd13f)
+  :full_grown => hex(0x1fa66b)
+  :fading     => hex(0xf5cf3c)
+  :bitter     => hex(0x7b3fa8)
 }
 
 pub fn draw_branches(pen: Pen, camera: Camera, willows: [Willow]) {
@@ -29,20 +32,23 @@ pub fn draw_branches(pen: Pen, camera: Camera, willows: [Willow]) {
 }
 
 pub fn draw_leaves(pen: Pen, camera: Camera, tundra: Tundra, summer: Summer, seconds: F64) {
-  var leaves = List<Leaf>()
+  var sweet = List<Leaf>(), bitter = List<Leaf>()
   pen.begin_path()
   for id, leaf in tundra.leaves {
     if not camera.sees(leaf.place, leaf_length) { continue }
     if summer.eaten.has(id) {
       add_line(pen, base_of(leaf), base_of(leaf) + Vector.toward(leaf.angle) * 9.0)
+    } else if summer.taste_of(id) == :bitter {
+      bitter.push(swaying(leaf, seconds))
     } else {
-      leaves.push(swaying(leaf, seconds))
+      sweet.push(swaying(leaf, seconds))
     }
   }
 
   // An eaten leaf leaves its stalk.
   stroke(pen, "#a9a35c", 1.8)
-  draw_blades(pen, leaves, leaf_color(summer))
+  draw_prickly_blades(pen, bitter)
+  draw_blades(pen, sweet, leaf_color(sweet_taste(summer.day())))
 }
 
 fn base_of(leaf: Leaf) -> Vector { leaf.place - Vector.toward(leaf.angle) * 12.0 }
@@ -73,4 +79,23 @@ fn add_blade(pen: Pen, leaf: Leaf, left: F64, right: F64) {
   pen.move_to(base.x, base.y)
   pen.quadratic_curve_to(middle.x + side.x * left, middle.y + side.y * left, tip.x, tip.y)
   pen.quadratic_curve_to(middle.x + side.x * right, middle.y + side.y * right, base.x, base.y)
+}
+
+// How far each point of a bitter leaf's edge is from its midrib, from the stalk to the tip.
+const prickles: List<F64> = [0.0, 2.0, 9.0, 3.5, 11.0, 3.5, 9.0, 2.0, 0.0]
+
+// A bitter leaf is prickly and has a pale edge, so that it can be told without its color.
+fn draw_prickly_blades(pen: Pen, leaves: [Leaf]) {
+  pen.begin_path()
+  for leaf in leaves {
+    along = Vector.toward(leaf.angle)
+    for side in [Vector { x: -along.y, y: along.x }, Vector { x: along.y, y: -along.x }] {
+      add_path(pen, List.filled_by(prickles.size, i => {
+        base_of(leaf) + along * (leaf_length * F64(i) / F64(prickles.size - 1)) + side * prickles[i]
+      }))
+    }
+  }
+
+  stroke(pen, "#f0e2fa", 2.2)
+  fill(pen, leaf_color(:bitter).css())
 }

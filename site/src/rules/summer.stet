@@ -8,8 +8,8 @@ import ./willow { Leaf }
 
 const trail_spacing = 22.0
 
-// Where and when a leaf was eaten.
-pub data Bite { place: Vector, tick: Tick }
+// Where and when a leaf was eaten, and how it tasted.
+pub data Bite { place: Vector, tick: Tick, taste: Taste }
 
 pub type Summer {
   pub readonly thaw: Day,

@@ -1,0 +1,141 @@
+// How sweet, bitter and eaten leaves look, on the ground and on the map.
+import test_tabs { BrowserTab, TestColor, css, wait }
+import ../helpers {
+  color_near_middle, color_on_map, figures, hold, open_saved, panel, wait_for_winter,
+}
+import ../rules/life { Season }
+import ../rules/tundra { Spot }
+
+with test_tabs
+
+// This is just west of a willow, on bare ground. A crawl to the east reaches one leaf first, and
+// passes by its neighbor.
+const ridge = Vector { x: 2560.0, y: 1446.0 }
+const ahead = 210
+const aside = 211
+
+fn summer_on_ridge(eaten: [Int], growth: Size, place: Vector = ridge) -> Season {
+  end = Spot { place, heading: 0.0 }
+  Season { end, leaves: eaten.size, trail: [], counted_growth: growth, eaten }
+}
+
+// The camera takes a moment to settle, and a winter's blizzard to clear.
+fn wake(tab: BrowserTab) {
+  tab.click(css(".title .primary"))
+  tab.click(css(".winter button"))
+  wait(4s)
+}
+
+// Sunlight and shade change a leaf's brightness, so this goes by its hue.
+fn look_of(tab: BrowserTab, id: Int, seen_from: Vector = ridge) -> Taste? {
+  offset = (Tundra(7).leaves[id].place - seen_from) * 0.7
+  color = color_near_middle(tab, offset.x, offset.y)
+  (red, green, blue) = (color.r, color.g, color.b)
+  if blue > green + 50 and red > green + 20 { return :bitter }
+  if green > red + 50 and blue > red - 10 { return :full_grown }
+  if green > red + 25 and red > blue + 20 { return :young }
+  if red > green and green > blue + 90 { return :fading }
+  none
+}
+
+test "a sweet leaf changes its look on July 1 and July 21, and a bitter one never does" {
+  set_time_limit(180s)
+  tab = open_saved([summer_on_ridge([aside], 5)])
+  wake(tab)
+  for (date, taste) in [
+    ("June 30", Taste.young),
+    ("July 1", Taste.full_grown),
+    ("July 20", Taste.full_grown),
+    ("July 21", Taste.fading),
+  ] {
+    while panel(tab, "Calendar")[0] != date { wait(1s) }
+    expect look_of(tab, aside) == :bitter and look_of(tab, ahead) == taste
+  }
+}
+
+test "a reload takes back a summer's bites, and a summer uneaten makes a leaf sweet again" {
+  set_time_limit(180s)
+  tab = open_saved([summer_on_ridge([aside], 5)])
+  wake(tab)
+  while panel(tab, "Leaves")[0] == "0" { hold(tab, "up", 250ms) }
+  expect panel(tab, "Growth") == ["5", "10 in all"]
+  tab.reload()
+  wake(tab)
+  expect panel(tab, "Growth") == ["0", "5 in all"]
+  expect look_of(tab, aside) == :bitter and look_of(tab, ahead) == :young
+  wait_for_winter(tab)
+  tab.reload()
+  wake(tab)
+  expect tab.is_visible("Summer 3 of 7") and panel(tab, "Growth") == ["0", "5 in all"]
+  expect look_of(tab, aside) == :young and look_of(tab, ahead) == :young
+}
+
+test "a life of one leaf ends as a wisp, and on the same island that leaf is sweet again" {
+  tundra = Tundra(7)
+  start = tundra.hatching.place
+  id = tundra.leaves.find_where(leaf => leaf.place.distance_to(start) < 150.0)
+    else panic("one is near")
+  tab = open_saved([5, 1, 1, 0, 5, 0, 5].map(growth => {
+    summer_on_ridge(List.filled(min(growth, 1), id), growth)
+  }))
+
+  for button in ["Continue from winter 7", "Take wing", "Skip"] { tab.click(button) }
+  expect tab.is_visible("A wisp of a moth") and figures(tab) == ["5", "17", "28 mm", "17"]
+  tab.click("Same island")
+  wait(6s)
+  expect look_of(tab, id, seen_from: start) == :young
+}
+
+// The sun's glare tints everything a little.
+fn is_close(a: TestColor, b: TestColor) -> Bool {
+  (a.r - b.r).abs() + (a.g - b.g).abs() + (a.b - b.b).abs() < 15
+}
+
+// Whether there's any of this color just above a place, which is given from the caterpillar.
+fn shows_above(tab: BrowserTab, offset: Vector, color: TestColor) -> Bool {
+  for y in -38..-24 {
+    for x in -8..8 by 2 {
+      (right, down) = (0.7 * offset.x + F64(x), 0.7 * offset.y + F64(y))
+      if is_close(color_near_middle(tab, right, down), color) { return true }
+    }
+  }
+
+  false
+}
+
+test "a bite shows what it gave for a moment, in a tint of its leaf's color" {
+  set_time_limit(180s)
+  (eaten_before, gift, tint) = each(
+    (ahead, "5", TestColor { r: 197, g: 234, b: 168, a: 255 }),
+    (aside, "1", TestColor { r: 195, g: 168, b: 215, a: 255 }),
+  )
+
+  // It wakes within reach of one leaf, and a pause holds the bite still while the camera settles.
+  offset = Vector { x: 20.0 }
+  place = Tundra(7).leaves[aside].place - offset
+  tab = open_saved([summer_on_ridge([eaten_before], 5, place: place)])
+  tab.click("Continue from winter 1")
+  tab.click("Wake on June 1")
+  wait(750ms)
+  tab.click("Pause")
+  wait(4s)
+  expect panel(tab, "Growth")[0] == gift and shows_above(tab, offset, tint)
+  tab.click("Resume")
+  wait(1s)
+  expect not shows_above(tab, offset, tint)
+}
+
+test "the map tells sweet, bitter and eaten leaves apart" {
+  set_time_limit(180s)
+  leaves = Tundra(7).leaves
+
+  // The first 100 leaves are on other willows. Once it's eaten, a bitter leaf looks like any other.
+  before = List.filled_by(100, id => id) + (if each(false, true) { [ahead] } else { [] })
+  tab = open_saved([summer_on_ridge(before, 200)])
+  wake(tab)
+  hold(tab, "up", 4s)
+  wait(500ms)
+  expect color_on_map(tab, leaves[150].place) == TestColor { r: 63, g: 174, b: 42, a: 255 }
+  expect color_on_map(tab, leaves[50].place) == TestColor { r: 194, g: 60, b: 240, a: 255 }
+  expect color_on_map(tab, leaves[ahead].place) == TestColor { r: 20, g: 22, b: 28, a: 255 }
+}
