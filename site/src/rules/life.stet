@@ -61,8 +61,9 @@ pub type Life {
   // It has the moults that its earlier summers earned, so this one's growth brings none yet.
   claim @summer.moults == min(growth_of(@seasons) / 200, 6)
   // A leaf is bitter just when it was eaten in the summer before.
-  claim every id: Int {
-    @summer.bitter.has(id) == (@seasons.last() is some(last) and last.eaten.has(id))
+  claim every id in @summer.bitter { @seasons.last() is some(last) and last.eaten.has(id) }
+  claim if @seasons.last() is some(last) {
+    every id in last.eaten { @summer.bitter.has(id) }
   }
 
 fn checkpoint(tundra: Tundra, seasons: [Season]) -> Spot {
@@ -177,6 +178,12 @@ pub fn Life.overwinter(edit self) {
   // Just the leaves that were eaten grow back bitter.
   claim if is_due {
     every id: Int { @summer.bitter.has(id) == ended.eaten.has(id) }
+  }
+
+  // What's kept of its meals is nothing that would get a save refused.
+  claim if is_due and @seasons.last() is some(kept) {
+    kept.leaves <= kept.growth() <= 5 * kept.leaves
+      and every id in kept.eaten { 0 <= id < @tundra.leaves.size }
   }
 
   // The forecast that was showing comes true.

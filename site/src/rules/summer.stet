@@ -109,8 +109,9 @@ pub fn Summer.advance(edit self, controls: Controls, tundra: Tundra) -> Int? {
   @tick += 1
   @leave_footprint()
   id = try @leaf_to_eat(tundra)
+  gift = @taste_of(id).growth
   @eaten.add(id)
-  @growth += @taste_of(id).growth
+  @growth += gift
   id
 }
 
