@@ -84,7 +84,7 @@ dialog h1 { font-weight: 400 }
 
 .sheet h1 { margin: 0; font: 400 clamp(1.4rem, 5vw, 1.9rem) / 1.15 var(--font-heading) }
 .sheet h2 { margin-bottom: -0.6rem }
-.sheet > p { color: var(--quiet); text-wrap: balance }
+.sheet > p, .prose > p { color: var(--quiet); text-wrap: balance }
 .sheet .moult { color: var(--paper) }
 .sheet .moult strong { color: var(--sun) }
 .sheet button { min-height: 2.75rem; font-size: 1rem }
@@ -93,6 +93,21 @@ dialog h1 { font-weight: 400 }
 .sheet dt { color: var(--quiet); font-size: 0.78rem }
 .sheet dd { margin: 0; font: 1.5rem var(--font-heading); white-space: nowrap }
 .title h1 { font-size: clamp(1.7rem, 7vw, 2.6rem) }
+
+.buttons { display: flex; flex-wrap: wrap; justify-content: center; gap: 0.3rem }
+.buttons button { flex: auto; padding-inline: 0.4rem }
+
+/* Where the help is too long for the screen, it scrolls, and the buttons stay in view. */
+.prose {
+  display: grid;
+  gap: inherit;
+  min-height: 0;
+  margin-bottom: -0.3rem;
+  padding-bottom: 0.7rem;
+  overflow-y: auto;
+  scrollbar-width: thin;
+  mask: linear-gradient(to top, transparent, black 0.9rem);
+}
 
 /* The camera in paint/camera.stet keeps its subject clear of a sheet that stands beside it. */
 .beside { top: auto; bottom: 0.75rem }
@@ -109,16 +124,30 @@ dialog h1 { font-weight: 400 }
   dialog { max-height: calc(100% - 2 * var(--corner)) }
   .sheet { max-height: calc(100% - var(--corner) - 0.75rem) }
   .winter { top: max(var(--corner), 5vh) }
+  .title { max-height: calc(70% - 0.75rem) }
 }
 
 @media (width < 36rem) {
-  .sheet { gap: 0.7rem; padding-block: 1rem; font-size: 0.85rem }
+  .sheet { gap: 0.6rem; padding-block: 0.8rem; font-size: 0.82rem; line-height: 1.3 }
+  .sheet dl { gap: 0.4rem }
+  .sheet dd { font-size: 1.2rem }
+  .sheet h2 { margin-bottom: -0.4rem }
 }
 
 @media (height < 36rem) and (aspect-ratio > 1.2) {
-  .sheet { gap: 0.5rem; padding: 0.9rem; font-size: 0.8rem }
-  .sheet :is(h1, dd) { font-size: 1.2rem }
+  .sheet {
+    gap: 0.4rem;
+    max-height: calc(100% - 1rem);
+    padding: 0.5rem;
+    font-size: 0.78rem;
+    line-height: 1.25;
+  }
+
+  .sheet h1 { font-size: 1.2rem }
+  .sheet dl { flex-direction: column; gap: 0 }
+  .sheet dl div { display: flex; justify-content: space-between; align-items: baseline }
+  .sheet dd { font-size: 1rem }
   .sheet h2 { margin-bottom: -0.3rem }
-  .winter { top: 1rem; left: 1rem; translate: none; width: min(22rem, 42%) }
+  .winter { top: 0.5rem; left: 0.5rem; translate: none; width: min(22rem, 42%) }
   .title { width: min(30rem, 56vw) }
 }

@@ -22,10 +22,15 @@ pub fn draw(pen: Pen, drifts: HTMLCanvasElement, life: Life) {
   pen.set_transform(scale, 0, 0, scale, 0, 0)
   pen.line_join = :round
   pen.draw_image(drifts, 0, 0, map_size.x, map_size.y)
-  summer = life.summer
-  draw_leaves(pen, life, "#14161c", id => summer.eaten.has(id))
-  draw_leaves(pen, life, "#c23cf0", id => not summer.eaten.has(id) and summer.bitter.has(id))
-  draw_leaves(pen, life, "#3fae2a", id => not summer.eaten.has(id) and not summer.bitter.has(id))
+  (eaten, bitter) = (life.summer.eaten, life.summer.bitter)
+
+  // Wide marks show up on a phone, and narrow ones over them keep a leaf from hiding its neighbor.
+  for width in [70.0, 30.0] {
+    draw_leaves(pen, life, width, "#14161c", id => eaten.has(id))
+    draw_leaves(pen, life, width, "#c23cf0", id => not eaten.has(id) and bitter.has(id))
+    draw_leaves(pen, life, width, "#3fae2a", id => not eaten.has(id) and not bitter.has(id))
+  }
+
   pen.begin_path()
   add_path(pen, life.summer.trail())
   stroke(pen, "#4a1d08", 20.0)
@@ -35,10 +40,11 @@ pub fn draw(pen: Pen, drifts: HTMLCanvasElement, life: Life) {
   stroke(pen, "#ffffff", 30.0)
 }
 
-fn draw_leaves(pen: Pen, life: Life, color: Str, is_drawn: fn(Int) -> Bool) {
+fn draw_leaves(pen: Pen, life: Life, width: F64, color: Str, is_drawn: fn(Int) -> Bool) {
   pen.begin_path()
   for id, leaf in life.tundra.leaves {
-    if is_drawn(id) { pen.rect(leaf.place.x - 15.0, leaf.place.y - 15.0, 30, 30) }
+    corner = leaf.place - width / 2.0
+    if is_drawn(id) { pen.rect(corner.x, corner.y, width, width) }
   }
 
   fill(pen, color)

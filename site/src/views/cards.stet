@@ -10,16 +10,20 @@ pub view TitleCard() {
 
   <section class="sheet panel beside title" aria-label="Title">
     <h1>"Seven Short Summers"</h1>
-    <p>
-      "You're an Arctic woolly bear caterpillar. You have seven summers to eat enough for a fine pair of wings, and you'll spend every winter frozen solid."
-    </p>
-    <Help/>
-    <button class="primary" autofocus on.click={game.begin()}>
-      if @winter == 0 { "Hatch" } else { "Continue from winter {@winter}" }
-    </button>
-    if @winter > 0 {
-      <button class="ghost" on.click={game.ask_to_start_over()}>"Start over"</button>
-    }
+    <div class="prose">
+      <p>
+        "You're an Arctic woolly bear caterpillar. You have seven summers to grow a fine pair of wings, and you'll spend every winter frozen solid."
+      </p>
+      <Help/>
+    </div>
+    <div class="buttons">
+      <button class="primary" autofocus on.click={game.begin()}>
+        if @winter == 0 { "Hatch" } else { "Continue from winter {@winter}" }
+      </button>
+      if @winter > 0 {
+        <button class="ghost" on.click={game.ask_to_start_over()}>"Start over"</button>
+      }
+    </div>
   </section>
 }
 

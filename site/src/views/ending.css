@@ -33,11 +33,21 @@
 .summers { flex: none; border: 0; background: none; --row-background: transparent }
 .summers :global(:is(th, td)) { height: auto; padding: 0.3rem 0.5rem; background: none }
 
-.choices { display: flex; flex-wrap: wrap; justify-content: center; gap: 0.3rem }
-.choices button { flex: 1; padding-inline: 0.4rem; font-size: inherit }
+.choices button { font-size: inherit }
 
-@media (width < 56rem) {
-  .summers :global(:is(th, td)) { padding: 0.2rem 0.3rem; font-size: 0.78rem }
+@media (width < 72rem) {
+  /* The table's frame reaches 10 pixels into this. */
+  section.sheet { padding-inline: 0.65rem }
+  section.sheet dd { font-size: 1.1rem }
+  .summers :global(:is(th, td)) { padding: 0.2rem 0.15rem; font-size: 0.78rem }
+  .summers :global(:is(th, td):first-child) { text-align: start }
+  .summers :global(th), .summers :global(th *) { white-space: normal }
+}
+
+@media (width < 46rem) and (aspect-ratio > 1.2) {
+  section.sheet { left: 0.5rem; width: calc(45vw - 0.5rem) }
+  .summers :global(:is(th, td)) { padding-inline: 0.1rem; font-size: clamp(0.62rem, 2vw, 0.78rem) }
+  .choices button { padding-inline: 0.2rem; font-size: 0.72rem }
 }
 
 @media (aspect-ratio <= 1.2) {

@@ -52,7 +52,7 @@ pub view EndingCard() {
       <div><dt>"Wingspan"</dt><dd>"{flight.wingspan(@growth)} mm"</dd></div>
       <div><dt>"Your best"</dt><dd>{max(checkpoint.best, @growth).with_commas()}</dd></div>
     </dl>
-    <div class="choices">
+    <div class="buttons choices">
       <button class="primary" on.click={game.hatch_on_new_island()}>"New island"</button>
       <button class="ghost" on.click={game.hatch_again()}>"Same island"</button>
       <button class="ghost" on.click={game.take_wing()}>"Fly again"</button>

@@ -18,3 +18,8 @@ kbd { border-color: #66739a; background: #2c3859; color: var(--paper); font-size
   .with-touch { display: inline }
   .with-keys { display: none }
 }
+
+@media (width < 46rem), (height < 30rem) {
+  ul { gap: 0.35rem }
+  li { column-gap: 0.5rem }
+}

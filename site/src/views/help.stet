@@ -20,6 +20,20 @@ pub view Help() {
       </span>
     </li>
     <li>
+      <Icon name={icons.sprout}/>
+      <span>
+        <strong>"Grow. "</strong>
+        "A sweet leaf gives 5 in June, 2 until July 20, then 1. Each 200 earns a winter moult, up to six, for a longer bite."
+      </span>
+    </li>
+    <li>
+      <Icon name={icons.map}/>
+      <span>
+        <strong>"Move on. "</strong>
+        "An eaten leaf is bitter and prickly next summer, and gives 1. On the map, sweet is green, bitter purple and eaten black."
+      </span>
+    </li>
+    <li>
       <Icon name={icons.sun}/>
       <span>
         <strong>"Bask. "</strong>
@@ -40,7 +54,7 @@ pub view Help() {
       <Icon name={icons.snowflake}/>
       <span>
         <strong>"Choose where to freeze. "</strong>
-        "The best willows grow in hollows, but deep drifts thaw late. Ridges thaw first."
+        "Hollows have the best willows, but ridges thaw first, for more of June."
       </span>
     </li>
   </ul>

@@ -18,7 +18,7 @@
 section.panel, .meals { padding: 0.7rem 0.9rem }
 
 .calendar { grid-area: calendar; align-self: start }
-.meals { grid-area: meals; align-self: start; display: grid; grid-template-columns: 1fr 1fr }
+.meals { grid-area: meals; align-self: start; display: grid; grid-template-columns: auto auto; column-gap: 0.4rem }
 .worth { grid-column: span 2 }
 .warmth { grid-area: warmth; align-self: end }
 .forecast { grid-area: forecast; align-self: end }
@@ -53,6 +53,7 @@ section.panel, .meals { padding: 0.7rem 0.9rem }
   color: var(--quiet);
   font-size: 0.85rem;
   font-variant-numeric: tabular-nums;
+  white-space: nowrap;
 }
 
 .urgent { outline: 2px solid var(--ice) }
@@ -104,25 +105,50 @@ section.panel, .meals { padding: 0.7rem 0.9rem }
   from { scale: 1.18 }
 }
 
+/* On a phone, the panels leave the middle clear for the largest caterpillar, whichever way it lies. */
 @media (width < 46rem), (height < 30rem) {
-  .hud { grid-template-columns: 9.2rem minmax(0, 1fr) 9.2rem; gap: 0.4rem; padding: var(--edge) }
-  section.panel, .meals { padding: 0.45rem 0.6rem }
-  h2 { font-size: 0.62rem; letter-spacing: 0.06em }
-  .figure { font-size: 1.2rem }
+  .hud { grid-template-columns: 9.2rem minmax(0, 1fr) 9.2rem; gap: 0.3rem; padding: var(--edge) }
+  section.panel, .meals { padding: 0.3rem 0.55rem }
+  h2 { font-size: 0.62rem; line-height: 1.3; letter-spacing: 0.06em }
+  .figure { font-size: 1.1rem; line-height: 1.15 }
   .forecast .figure { font-size: 1rem }
-  .detail { font-size: 0.75rem }
-  .advice { font-size: 0.85rem }
+  .forecast canvas { margin-bottom: 0.25rem }
+  .detail { font-size: 0.72rem; line-height: 1.25 }
+  .bar { margin: 0.2rem 0 }
+  .advice p { padding: 0.3rem 0.5rem; font-size: 0.8rem; line-height: 1.2 }
   .curl { padding-block: 1rem }
 }
 
-@media (width < 36rem) {
+@media (width < 36rem) and (orientation: portrait) {
   .hud {
-    grid-template-rows: auto auto 1fr auto min-content;
-    grid-template-areas:
-      "calendar . pause"
-      "calendar . meals"
-      "advice advice advice"
-      "curl . forecast"
-      "warmth . forecast";
+    grid-template:
+      "calendar pause" auto
+      "calendar meals" auto
+      "advice advice" auto
+      "curl forecast" 1fr
+      "warmth forecast" min-content
+      / minmax(0, 9.2rem) minmax(0, 9.2rem);
+    justify-content: space-between;
   }
+
+  .advice { align-self: start }
+}
+
+/* There's no room for advice above the caterpillar, so it goes under the calendar. */
+@media (width < 36rem) and (orientation: portrait) and (height < 34rem) {
+  .hud {
+    grid-template-areas:
+      "calendar pause"
+      "calendar meals"
+      "advice meals"
+      "curl forecast"
+      "warmth forecast";
+    grid-template-rows: var(--tool-size) auto auto 1fr min-content;
+  }
+
+  .forecast canvas { width: 6.2rem; margin-inline: auto }
+}
+
+@media (width < 32rem) and (height < 34rem) {
+  .advice p { font-size: 0.72rem }
 }

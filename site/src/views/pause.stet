@@ -11,7 +11,7 @@ pub view PauseDialog() {
   >
     <div class="stack">
       <h1>"Paused"</h1>
-      <Help/>
+      <div class="prose"><Help/></div>
       <div class="row">
         <button class="primary" autofocus on.click={game.resume()}>"Resume"</button>
         <button class="ghost" on.click={game.ask_to_start_over()}>"Start over"</button>

@@ -1,0 +1,120 @@
+// That everything fits a phone, and leaves the caterpillar in view.
+import test_tabs { BoundingBox, BrowserTab, css, wait }
+import ./helpers { open_saved }
+import ./paint/camera { usual_zoom }
+import ./rules/life { Season }
+import ./rules/tundra { Spot }
+import ./rules/vector { Vector }
+
+with test_tabs
+
+const screens: List<(Int, Int)> = [
+  (320, 480), (320, 568), (375, 553), (360, 640), (390, 844),
+  (480, 320), (568, 320), (667, 375), (740, 360), (844, 390),
+  (800, 480), (900, 600), (1280, 720),
+]
+
+// In map units, with its hair, after six moults.
+const longest_body = 125.0
+const widest_ball = 48.0
+
+// Each summer ate the whole island in June, which makes the longest figures. It froze in a drift.
+fn open_gorged(winters: Int) -> BrowserTab {
+  end = Spot { place: Vector { x: 2000.0, y: 1300.0 }, heading: 0.0 }
+  open_saved(List.filled(winters, Season { end, leaves: 376, trail: [], counted_growth: 1880 }))
+}
+
+fn resize(tab: BrowserTab, size: (Int, Int)) -> Vector {
+  tab.resize(size.0, size.1)
+  Vector { x: F64(size.0), y: F64(size.1) }
+}
+
+fn is_within(box: BoundingBox, outer: BoundingBox) -> Bool {
+  outer.x <= box.x
+    and box.x + box.width <= outer.x + outer.width
+    and outer.y <= box.y
+    and box.y + box.height <= outer.y + outer.height
+}
+
+fn whole(screen: Vector) -> BoundingBox {
+  BoundingBox { x: 0.0, y: 0.0, width: screen.x, height: screen.y }
+}
+
+fn distance_to(box: BoundingBox, point: Vector) -> F64 {
+  point.distance_to(Vector {
+    x: point.x.clamp(box.x, box.x + box.width),
+    y: point.y.clamp(box.y, box.y + box.height),
+  })
+}
+
+// The card is on the screen, and these parts of it can be seen without scrolling.
+fn expect_card_to_fit(tab: BrowserTab, selector: Str, screen: Vector, parts: Str) {
+  card = tab.bounding_box(css(selector))
+  expect is_within(card, whole(screen)) and not tab.overflows_horizontally(css(selector))
+  boxes = tab.bounding_boxes(css("{selector} :is({parts})"))
+  expect boxes.size >= 2 and boxes.all(box => is_within(box, card))
+}
+
+test "a summer's panels fit, and leave room for the largest caterpillar whichever way it lies" {
+  set_time_limit(180s)
+  tab = open_gorged(5)
+  tab.click("Continue from winter 5")
+  tab.click("Wake on June 23")
+
+  // This is the longest advice.
+  wait(36s)
+  expect tab.has_text(css(".advice"), "Climb to bare, high ground.")
+  for size in screens {
+    screen = resize(tab, size)
+    boxes = tab.bounding_boxes(css(".hud .panel, .mute"))
+    expect boxes.size == 8
+    for i, box in boxes {
+      expect is_within(box, whole(screen)) and not boxes[..i].any(other => other.overlaps(box))
+      expect distance_to(box, screen / 2.0) >= longest_body * usual_zoom(screen)
+    }
+
+    for name in ["calendar", "meals", "warmth", "forecast"] {
+      expect not tab.overflows_horizontally(css(".{name}"))
+    }
+  }
+}
+
+test "a winter's card fits, and leaves the sleeper in view" {
+  set_time_limit(180s)
+  tab = open_gorged(each(1, 7))
+  tab.click(css(".title .primary"))
+  for size in screens {
+    screen = resize(tab, size)
+    expect_card_to_fit(tab, ".winter", screen, "h2, h1, dd, p, button")
+    scale = min(screen.y / 800.0, 1.0)
+    sleeper = Vector { x: screen.x / 2.0, y: 0.82 * screen.y - 30.0 * scale }
+    expect distance_to(tab.bounding_box(css(".winter")), sleeper) >= widest_ball * scale
+  }
+}
+
+test "the help leaves the buttons in view, and on the title the caterpillar too" {
+  set_time_limit(180s)
+  tab = open_gorged(1)
+  for size in screens {
+    screen = resize(tab, size)
+    expect_card_to_fit(tab, ".title", screen, "h1, .prose, button")
+    view =
+      camera.Camera { center: Vector {}, zoom: 1.35 * usual_zoom(screen), screen }.beside_card()
+    ball = -view.top_left() * view.zoom
+    expect distance_to(tab.bounding_box(css(".title")), ball) >= widest_ball * view.zoom
+  }
+
+  for button in ["Continue from winter 1", "Wake on June 23", "Pause"] { tab.click(button) }
+  for size in screens {
+    expect_card_to_fit(tab, "dialog", resize(tab, size), "h1, .prose, .row")
+  }
+}
+
+test "the ending shows its figures and buttons, and every column of its table" {
+  set_time_limit(180s)
+  tab = open_gorged(7)
+  for button in ["Continue from winter 7", "Take wing", "Skip"] { tab.click(button) }
+  for size in screens {
+    expect_card_to_fit(tab, ".sheet", resize(tab, size), "h1, dd, .choices, th")
+  }
+}
