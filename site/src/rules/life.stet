@@ -82,6 +82,9 @@ pub fn Life.new(take tundra: Tundra, take seasons: Seasons = []) -> Life {
   claim result.summer.day() == thaw_day((old tundra).land.snow_depth(start.place))
   claim identical(result.seasons, old seasons) and identical(result.tundra.value, old tundra)
   claim identical(result.summer.footprints, [start.place]) and result.summer.eaten.is_empty()
+  claim if result.seasons.is_empty() {
+    result.total_growth() == 0 and result.summer.moults == 0 and result.summer.bitter.is_empty()
+  }
 
   summer = summer_after(tundra, seasons)
   Life { tundra: Frozen.of(tundra), seasons, summer }
