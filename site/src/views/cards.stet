@@ -73,7 +73,7 @@ view MoultNews() {
 
 table winter_title(snow: Int) -> Str {
   0..=11  => "Frozen on windswept ground"
-  12..=39 => "Frozen under a thin blanket"
-  40..=89 => "Frozen in a drift"
+  12..=19 => "Frozen under a thin blanket"
+  20..=89 => "Frozen in a drift"
   else    => "Buried in a deep drift"
 }
