@@ -53,7 +53,7 @@ pub type Life {
   claim @summer.tick >= first_tick_of(@summer.thaw)
   claim if @summer.tick == first_tick_of(@summer.thaw) {
     identical(@summer.caterpillar.spot(), checkpoint(@tundra, @seasons))
-      and @summer.leaf_count() == 0
+      and (@summer.has_taken_back or @summer.leaf_count() == 0)
   }
   claim every id in @summer.eaten { 0 <= id < @tundra.leaves.size }
   claim if @seasons.size == summer_count { @summer.tick == first_tick_of(@summer.thaw) }
@@ -91,7 +91,11 @@ pub fn Life.new(take tundra: Tundra, take seasons: Seasons = []) -> Life {
 }
 
 pub fn Life.is_moth(self) -> Bool { @seasons.size == summer_count }
-pub fn Life.is_at_thaw(self) -> Bool { @summer.tick == first_tick_of(@summer.thaw) }
+
+// A take-back can return to the thaw's moment, but that summer is still under way.
+pub fn Life.is_at_thaw(self) -> Bool {
+  @summer.tick == first_tick_of(@summer.thaw) and not @summer.has_taken_back
+}
 
 pub fn Life.total_leaves(self) -> Int {
   @seasons.sum(season => Int(season.leaves)) + @summer.leaf_count()
@@ -149,6 +153,9 @@ pub fn Life.advance(edit self, controls: Controls) -> Int? {
   if @is_moth() { return none }
   @summer.advance(controls, @tundra)
 }
+
+// Returns whether a roll was taken back.
+pub fn Life.take_back(edit self) -> Bool { @summer.take_back() }
 
 // Sleeps through to the next thaw, if the frost has come.
 pub fn Life.overwinter(edit self) {

@@ -131,3 +131,56 @@ test "moults don't change how it warms or crawls" {
     expect grown.summer.caterpillar == hatchling.summer.caterpillar
   }
 }
+
+// Curls up for a day, and returns whether that could be taken back.
+fn Life.try_take_back(edit self) -> Bool {
+  for _ in 0..60 { _ = @advance(Controls { posture: :curled }) }
+  @take_back()
+}
+
+test "each thaw gives one take-back, whether or not the last was used" {
+  var life = Life(bare_plain())
+  for summer in 1..=7 {
+    expect not life.take_back()
+    if summer is not 1 | 4 { expect life.try_take_back() and not life.try_take_back() }
+    life.finish_summer(Controls { posture: :curled })
+    life.overwinter()
+  }
+
+  expect life.is_moth() and not life.try_take_back()
+}
+
+test "a summer that's taken back to its first moment is still under way" {
+  var life = Life(bare_plain())
+  expect life.is_at_thaw() and life.try_take_back() and not life.is_at_thaw()
+}
+
+// The model keeps the controls of every tick, and takes a roll back by forgetting the last of them.
+test "a take-back leaves it as if it had never curled up" (moves: List<Move>, turn: i8) {
+  set_time_limit(120s)
+  tundra = with_leaves(island(place => 900.0 - 0.2 * place.x, _ => 0.0), [30.0, 90.0, 200.0])
+  var life = Life(tundra), history = List<Controls>()
+  for move in moves {
+    for _ in 0..min(Int(move.ticks), frost_tick - history.size) {
+      _ = life.advance(move.controls())
+      history.push(move.controls())
+    }
+  }
+
+  (eaten, growth) = (copy life.summer.eaten, life.total_growth())
+  last_curled = history.find_last_where(it => it.posture == :curled)
+  is_offered = last_curled is some(at) and history.size - (at + 1) < 180 and history.size < 4200
+  expect life.take_back() == is_offered
+  expect life.summer.eaten == eaten and life.total_growth() == growth
+  if is_offered {
+    while history.last()?.posture != some(:curled) { _ = history.pop() }
+    while history.last()?.posture == some(:curled) { _ = history.pop() }
+  }
+
+  var model = Life(tundra)
+  for controls in history { _ = model.advance(controls) }
+  onward = Move { ticks: 0, turn, posture: :crawling }.controls()
+  for _ in 0..60 { _ = (life.advance(onward), model.advance(onward)) }
+  expect life.summer.tick == model.summer.tick and life.summer.trail() == model.summer.trail()
+  expect life.summer.caterpillar == model.summer.caterpillar
+}

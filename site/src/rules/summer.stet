@@ -1,5 +1,5 @@
 // One summer, from the thaw to the frost.
-import ./calendar { Day, Tick, first_tick_of, frost_tick, thaw_day }
+import ./calendar { Day, Tick, first_tick_of, frost_tick, thaw_day, ticks_per_day }
 import ./caterpillar { Caterpillar, Controls }
 import ./growth { Moults, Taste, reach, sweet_taste }
 import ./tundra { Spot, Tundra }
@@ -8,8 +8,14 @@ import ./willow { Leaf }
 
 const trail_spacing = 22.0
 
+// A roll can be taken back for this long after the caterpillar uncurls.
+const offer_ticks = 3 * ticks_per_day
+
 // Where and when a leaf was eaten, and how it tasted.
 pub data Bite { place: Vector, tick: Tick, taste: Taste }
+
+// The moment just before the caterpillar curled up.
+pub data RollStart { tick: Tick, caterpillar: Caterpillar, footprints: List<Vector> }
 
 pub type Summer {
   pub readonly thaw: Day,
@@ -21,6 +27,10 @@ pub type Summer {
   pub readonly eaten: Set<Int> = Set(),
   pub readonly growth: Size = 0,
   pub readonly footprints: List<Vector>,
+  pub readonly latest_roll: RollStart? = none,
+  // The last time that the caterpillar was a ball, if there's been a roll.
+  pub readonly last_curled: Tick = 0,
+  pub readonly has_taken_back: Bool = false,
 }
   claim not @footprints.is_empty()
   claim @eaten.size <= @growth <= 5 * @eaten.size
@@ -105,6 +115,7 @@ pub fn Summer.advance(edit self, controls: Controls, tundra: Tundra) -> Int? {
   }
 
   if @is_over() { return none }
+  if controls.posture == :curled { @note_roll() }
   @caterpillar.advance(controls, tundra, @tick)
   @tick += 1
   @leave_footprint()
@@ -120,6 +131,34 @@ pub fn Summer.advanced(self, controls: Controls, tundra: Tundra) -> (Summer, Int
   var next = copy self
   leaf = next.advance(controls, tundra)
   (next, leaf)
+}
+
+// The caterpillar is about to spend a tick as a ball.
+fn Summer.note_roll(edit self) {
+  if @caterpillar.posture != :curled {
+    @latest_roll = RollStart { tick: @tick, caterpillar: @caterpillar, footprints: @footprints }
+  }
+
+  @last_curled = @tick + 1
+}
+
+pub fn Summer.can_take_back(self) -> Bool {
+  @latest_roll is not none
+    and @tick < @last_curled + offer_ticks
+    and not @has_taken_back
+    and not @is_over()
+}
+
+// Returns to the moment before the latest roll, if that's on offer. A leaf that has been eaten
+// since then stays eaten, as it must for the whole summer.
+pub fn Summer.take_back(edit self) -> Bool {
+  if not @can_take_back() { return false }
+  start = @latest_roll.take() else panic("only a roll is offered")
+  @tick = start.tick
+  @caterpillar = start.caterpillar
+  @footprints = start.footprints
+  @has_taken_back = true
+  true
 }
 
 fn Summer.leaf_to_eat(self, tundra: Tundra) -> Int? {

@@ -73,3 +73,67 @@ test "a bitter leaf gives 1 on any date, and is counted like any other" {
   expect summer.play(1, Controls {}, tundra) == [0]
   expect calendar.date(summer.day()) == date and summer.growth == 1 and summer.leaf_count() == 1
 }
+
+const curl = Controls { posture: :curled }
+
+// It falls away to the east.
+fn hillside() -> Tundra { island(place => 900.0 - 0.2 * place.x, _ => 0.0) }
+
+test "a take-back returns to the moment before it curled up, and leaves no trail of the roll" {
+  tundra = hillside()
+  var summer = Summer(tundra, tundra.hatching)
+  _ = summer.play(each(0, 200), crawl, tundra)
+  before = copy summer
+  expect not summer.take_back()
+  _ = summer.play(120, curl, tundra)
+  _ = summer.play(each(0, 179), crawl, tundra)
+  expect summer.trail().size > before.trail().size + 5
+  expect summer.take_back()
+  expect summer.tick == before.tick and summer.caterpillar == before.caterpillar
+  expect summer.trail() == before.trail()
+}
+
+test "the offer stands while it's curled up, even on the flat, and for three days afterward" {
+  tundra = bare_plain()
+  var summer = Summer(tundra, tundra.hatching)
+  for (ticks, controls) in [(1, curl), (600, curl), (179, crawl)] {
+    _ = summer.play(ticks, controls, tundra)
+    expect summer.can_take_back()
+  }
+
+  _ = summer.play(1, crawl, tundra)
+  expired = copy summer
+  expect not summer.take_back() and summer == expired
+}
+
+test "the frost ends the offer" {
+  tundra = bare_plain()
+  var summer = Summer(tundra, tundra.hatching)
+  _ = summer.play(frost_tick - 1, curl, tundra)
+  expect summer.can_take_back()
+  _ = summer.play(1, each(curl, crawl), tundra)
+  expect not summer.take_back() and summer.is_over()
+}
+
+test "only the latest roll is taken back, and only once" {
+  tundra = hillside()
+  var summer = Summer(tundra, tundra.hatching)
+  _ = summer.play(60, curl, tundra)
+  _ = summer.play(1, Controls {}, tundra)
+  between = copy summer.caterpillar
+  _ = summer.play(60, curl, tundra)
+  expect summer.take_back() and summer.tick == 61 and summer.caterpillar == between
+  expect not summer.take_back()
+  _ = summer.play(60, curl, tundra)
+  expect not summer.take_back() and summer.tick == 121
+}
+
+test "a leaf that's eaten after a roll stays gone when that's taken back, and counts once" {
+  tundra = with_leaves(bare_plain(), [5.0])
+  var summer = Summer(tundra, tundra.hatching)
+  _ = summer.play(30 * 60, curl, tundra)
+  expect summer.play(1, Controls {}, tundra) == [0] and summer.growth == 2
+  expect summer.take_back() and calendar.date(summer.day()) == "June 1"
+  expect summer.play(60, Controls {}, tundra) == []
+  expect summer.leaf_count() == 1 and summer.growth == 2
+}
