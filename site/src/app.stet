@@ -16,11 +16,12 @@ with Speaker = BrowserSpeaker {}
 // No code starts a note while the sound is off.
 claim before Speaker.ring { not chimes.is_muted }
 
-type Shortcut = | pause
+type Shortcut = pause | take_back
 
 const commands: List<Command<Shortcut>> = [
   Command { id: Shortcut.pause, label: "Pause", keys: "p" },
   Command { id: Shortcut.pause, label: "Pause", keys: "escape" },
+  Command { id: Shortcut.take_back, label: "Take back", keys: "b" },
 ]
 
 var listener = shortcuts.Listener()
@@ -42,6 +43,7 @@ fn press_key(event: KeyEvent) {
   match @listener.press(event, commands) {
     some(_) if event.repeat => {}
     some(:pause) => game.pause()
+    some(:take_back) => game.take_back()
     none => input.key_down(event)
   }
 }

@@ -82,6 +82,13 @@ pub fn resume() {
   if @phase == :paused { enter(:playing) }
 }
 
+pub fn take_back() {
+  if @phase != :playing or not @life.take_back() { return }
+  input.let_go_of_curl()
+  @bites.clear()
+  @last_place = none
+}
+
 pub action ask_to_start_over() {
   skip if running
 

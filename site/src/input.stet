@@ -22,10 +22,22 @@ var held_keys = Set<Text>()
 var on_stage = Presses()
 var on_curl_button = Presses()
 
+// Once a roll has been taken back, a curl key only counts if it's been pressed anew since then.
+var pressed_anew: Set<Text>? = none
+
+fn note_if_fresh(event: KeyEvent) {
+  if not event.repeat and edit @pressed_anew is some(codes) { codes.add(event.code) }
+}
+
+fn counts_as_let_go(code: Str) -> Bool {
+  move_for(code) == some(:curl) and @pressed_anew is some(codes) and not codes.has(code)
+}
+
 pub fn key_down(event: KeyEvent) {
+  note_if_fresh(event)
   if move_for(event.code) is none or event.ctrl or event.meta or event.alt { return }
   event.prevent_default()
-  @held_keys.add(event.code)
+  if not counts_as_let_go(event.code) { @held_keys.add(event.code) }
 }
 
 pub fn key_up(event: KeyEvent) { @held_keys.swap_remove(event.code) }
@@ -33,6 +45,7 @@ pub fn key_up(event: KeyEvent) { @held_keys.swap_remove(event.code) }
 // A key may still be down from before a card or a dialog came up, as Space is from a last roll, and
 // mustn't press its button or close it.
 pub fn ignore_if_held_over(event: KeyEvent) {
+  note_if_fresh(event)
   if event.repeat and event.key is " " | "Escape" { event.prevent_default() }
 }
 
@@ -47,6 +60,12 @@ pub fn pointer_up(event: PointerEvent) { @on_stage.lift(event.id) }
 
 pub fn press_curl_button(event: PointerEvent) { @on_curl_button.press(event.id, pixel_of(event)) }
 pub fn release_curl_button(event: PointerEvent) { @on_curl_button.lift(event.id) }
+
+pub fn let_go_of_curl() {
+  @held_keys.retain(code => move_for(code) != some(:curl))
+  @pressed_anew = Set<Text>()
+  @on_curl_button = Presses()
+}
 
 pub fn release_all() {
   @held_keys = Set<Text>()

@@ -80,13 +80,13 @@ fn caterpillar() -> Woolly {
   Woolly { body: game.life.summer.caterpillar, place: game.drawn_place, size, frost: game.frost }
 }
 
-// A blizzard hides each change between summer and winter.
+// A blizzard hides each change between summer and winter. A take-back doesn't bring it back.
 fn draw_whiteout(pen: Pen, screen: Vector) {
   summer = game.life.summer
   opacity = match game.phase {
     :freezing => game.frost.powi(2)
     :winter | :flight => ease(0.9, 0.0, game.phase_seconds)
-    :playing if not game.life.seasons.is_empty() =>
+    :playing if not game.life.seasons.is_empty() and not summer.has_taken_back =>
       ease(0.7, 0.0, calendar.days(summer.tick) - F64(summer.thaw))
     else => 0.0
   }
