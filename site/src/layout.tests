@@ -1,6 +1,6 @@
 // That everything fits a phone, and leaves the caterpillar in view.
 import test_tabs { BoundingBox, BrowserTab, css, wait }
-import ./helpers { open_saved }
+import ./helpers { hold, open_saved }
 import ./paint/camera { usual_zoom }
 import ./rules/life { Season }
 import ./rules/tundra { Spot }
@@ -76,6 +76,30 @@ test "a summer's panels fit, and leave room for the largest caterpillar whicheve
     for name in ["calendar", "meals", "warmth", "forecast"] {
       expect not tab.overflows_horizontally(css(".{name}"))
     }
+  }
+}
+
+test "the take-back button fits, and moves and covers nothing" {
+  set_time_limit(180s)
+  tab = open_gorged(5)
+  tab.click("Continue from winter 5")
+  tab.click("Wake on June 23")
+  wait(36s)
+  layouts = screens.map(size => {
+    _ = resize(tab, size)
+    tab.bounding_boxes(css(".hud .panel, .mute"))
+  })
+
+  hold(tab, "space", 250ms)
+  expect tab.has_text(css(".advice"), "Climb to bare, high ground.")
+  for i, size in screens {
+    screen = resize(tab, size)
+    button = tab.bounding_box("Take back")
+    others = tab.bounding_boxes(css(".hud .panel:not(.take-back), .mute"))
+    expect others == layouts[i] and not others.any(other => other.overlaps(button))
+    expect is_within(button, whole(screen)) and button.height >= 44.0
+    expect distance_to(button, screen / 2.0) >= longest_body * usual_zoom(screen)
+    expect distance_to(tab.bounding_box("Hold to curl"), Vector { x: button.x, y: button.y }) < 60.0
   }
 }
 

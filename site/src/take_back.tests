@@ -1,12 +1,21 @@
 // Taking back a roll, in the page. At four frames a second, each frame is a quarter of a day.
-import test_tabs { BrowserTab, css, wait }
-import ./helpers { color_near_middle, degrees, hatch, hold, leaves, open_in, panel, snow_here }
+import test_tabs { BrowserTab, becomes_true, css, open_blank_tab, wait }
+import ./checkpoint
+import ./helpers {
+  color_near_middle, degrees, figures, hatch, hold, leaves, open_in, panel, snow_here,
+  wait_for_winter,
+}
+import ./rules/caterpillar { Controls }
+import ./rules/life { Life }
+import ./rules/tundra { Tundra }
 
 with test_tabs
 
 fn date(tab: BrowserTab) -> Text { panel(tab, "Calendar")[0] }
 
 fn is_curled(tab: BrowserTab) -> Bool { tab.attribute(css(".curl"), "aria-pressed") == "true" }
+
+fn is_offered(tab: BrowserTab) -> Bool { tab.count(css(".take-back")) == 1 }
 
 // Presses B, and returns whether the panels changed.
 fn b_does_something(tab: BrowserTab) -> Bool {
@@ -65,8 +74,8 @@ test "a key that's held to crawl goes on working after a take-back" {
   expect leaves(tab) > 0
 }
 
-test "B goes back to where the latest roll began, and only once" {
-  set_time_limit(120s)
+test "B goes back to where the latest roll began, once a summer" {
+  set_time_limit(180s)
   tab = hatch()
   hold(tab, "up", 10s)
   start = snow_here(tab)
@@ -81,7 +90,11 @@ test "B goes back to where the latest roll began, and only once" {
   expect date(tab) == "June 27" and snow_here(tab) == snow and degrees(tab) == warmth
   expect not b_does_something(tab)
   hold(tab, "space", 2s)
-  expect not b_does_something(tab)
+  expect not is_offered(tab) and not b_does_something(tab)
+  wait_for_winter(tab)
+  tab.click(css(".winter button"))
+  hold(tab, "space", 1s)
+  expect is_offered(tab) and b_does_something(tab)
 }
 
 test "a leaf that's eaten after the roll stays counted, and the picture goes on" {
@@ -107,4 +120,123 @@ test "a take-back to the thaw shows the caterpillar, and not the winter's blizza
   tab.press("b")
   wait(250ms)
   expect date(tab) == "June 15" and color_near_middle(tab, -150.0, -20.0).b < 150
+}
+
+test "a summer whose roll is taken back ends as if it had never curled up" {
+  set_time_limit(180s)
+  tab = hatch()
+  hold(tab, "up", 14s)
+  expect date(tab) == "June 29" and snow_here(tab) == 26
+  hold(tab, "space", 3s)
+  wait(2s)
+  expect date(tab) == "July 4" and tab.is_visible("A sweet leaf gives 2")
+  tab.click("Take back")
+  expect date(tab) == "June 29" and degrees(tab) == 8 and snow_here(tab) == 26
+  expect tab.is_visible("A sweet leaf gives 5") and not is_offered(tab)
+  tab.key_down("up")
+  wait_for_winter(tab)
+  expect figures(tab) == ["7", "26", "0 cm", "June 1"]
+  var model = Life(Tundra(7))
+  while not model.summer.is_over() { _ = model.advance(Controls { posture: :crawling }) }
+  saved = checkpoint.read_checkpoint(tab.stored(:local, "checkpoint") else panic("it was saved"))
+    else panic("it can be read")
+  trail = model.summer.trail()
+  expect saved.seasons[0].trail.size == trail.size
+  for i, point in saved.seasons[0].trail { expect point.distance_to(trail[i]) < 1e-6 }
+}
+
+test "the button stays for three days after it uncurls, which a pause doesn't use up" {
+  set_time_limit(180s)
+  tab = hatch()
+  hold(tab, "up", 10s)
+  expect not is_offered(tab)
+  hold(tab, "space", 3s)
+  wait(2500ms)
+  expect is_offered(tab)
+  tab.press("p")
+  wait(1m)
+  expect not b_does_something(tab)
+  tab.click("Resume")
+  expect is_offered(tab) and date(tab) == "June 30"
+  wait(1s)
+  expect not is_offered(tab) and not b_does_something(tab)
+}
+
+fn wake_for_second_summer(tab: BrowserTab) {
+  tab.click("Wake on June 15")
+  hold(tab, "space", 1s)
+  expect is_offered(tab) and b_does_something(tab)
+  hold(tab, "space", 1s)
+  expect not is_offered(tab) and not b_does_something(tab)
+}
+
+test "an unused take-back isn't carried over, and a reload gives the summer its one again" {
+  set_time_limit(180s)
+  tab = hatch()
+  wait_for_winter(tab)
+  wake_for_second_summer(tab)
+  tab.reload()
+  tab.click("Continue from winter 1")
+  wake_for_second_summer(tab)
+}
+
+test "the frost ends the offer, even for a ball" {
+  set_time_limit(180s)
+  tab = hatch()
+  expect becomes_true(80s, () => date(tab) == "August 8")
+  tab.key_down("space")
+  wait(1s)
+  expect is_offered(tab)
+  wait(1250ms)
+  expect tab.count(css(".hud, .winter")) == 0 and not b_does_something(tab)
+  wait_for_winter(tab)
+  expect not b_does_something(tab)
+  tab.key_up("space")
+  tab.click(css(".winter button"))
+  wait(1s)
+  expect tab.is_visible("Summer 2 of 7") and not is_offered(tab) and not b_does_something(tab)
+  hold(tab, "space", 1s)
+  expect b_does_something(tab)
+}
+
+test "one finger takes a roll back while another holds the curl button, and neither steers" {
+  set_time_limit(180s)
+  (width, height) = each((568, 320), (320, 568))
+  tab = open_blank_tab()
+  tab.add_touch_screen()
+  tab.resize(width, height)
+  tab.set_frame_rate(4)
+  tab.visit("/")
+  tab.tap("Hatch")
+  tab.finger_down("Hold to curl", 15.0, 15.0)
+  wait(3s)
+  expect snow_here(tab) > 110
+  tab.finger_down("Take back", 15.0, 15.0, finger: 2)
+  expect date(tab) == "June 15" and not is_offered(tab)
+
+  // The second finger lingers and slips, with nothing under it now but the tundra.
+  tab.finger_move(css(".curl"), 20.0, -20.0, finger: 2)
+  wait(1s)
+  tab.finger_up(finger: 2)
+  wait(1s)
+
+  // Any turn would have changed how much sun it caught.
+  var model = Life(Tundra(7))
+  for _ in 0..120 { _ = model.advance(Controls {}) }
+  expect degrees(tab) == (model.summer.caterpillar.warmth + 500) / 1000
+  expect snow_here(tab) == 55 and not is_curled(tab)
+  tab.finger_up()
+  tab.finger_down("Hold to curl", 15.0, 15.0)
+  wait(1s)
+  expect is_curled(tab)
+}
+
+test "the button can be pressed from the keyboard, and the keys work once it has gone" {
+  tab = hatch()
+  hold(tab, "space", 2s)
+  tab.focus("Take back")
+  tab.press("enter")
+  expect date(tab) == "June 15" and snow_here(tab) == 55
+  hold(tab, "space", 1s)
+  expect is_curled(tab)
 }

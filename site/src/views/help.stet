@@ -47,7 +47,10 @@ pub view Help() {
         "Hold "
         <kbd class="with-keys">"Space"</kbd>
         <span class="with-touch">"the curl button"</span>
-        " to curl up and tumble downhill."
+        " to curl up and tumble downhill. Once a summer, "
+        <span class="with-keys">"press " <kbd>"B"</kbd></span>
+        <span class="with-touch">"tap “Take back”"</span>
+        " within three days to undo your latest roll."
       </span>
     </li>
     <li>

@@ -82,9 +82,9 @@ section.panel, .meals { padding: 0.7rem 0.9rem }
   animation: fade-in 0.4s;
 }
 
-.curl {
-  grid-area: curl;
-  place-self: end start;
+.rolling { grid-area: curl; place-self: end start; position: relative }
+
+.curl, .take-back {
   display: flex;
   align-items: center;
   gap: 0.5rem;
@@ -93,6 +93,15 @@ section.panel, .meals { padding: 0.7rem 0.9rem }
   background: var(--night);
   pointer-events: auto;
   touch-action: none;
+}
+
+/* It takes no room in the grid, so nothing moves under a finger as it comes and goes. */
+.take-back {
+  position: absolute;
+  bottom: calc(100% + 0.4rem);
+  min-height: var(--tool-size);
+  color: var(--sun);
+  white-space: nowrap;
 }
 
 .curl[aria-pressed="true"] { background: var(--sun); color: #21160a }
@@ -147,6 +156,8 @@ section.panel, .meals { padding: 0.7rem 0.9rem }
   }
 
   .forecast canvas { width: 6.2rem; margin-inline: auto }
+  .take-back { padding-inline: 0.55rem; font-size: 0.85rem }
+  .take-back > :global(svg) { display: none }
 }
 
 @media (width < 32rem) and (height < 34rem) {

@@ -17,7 +17,10 @@ pub view Hud() {
     <Thermometer/>
     <Forecast/>
     <Advice/>
-    <CurlButton/>
+    <div class="rolling">
+      if game.life.summer.can_take_back() { <TakeBackButton/> }
+      <CurlButton/>
+    </div>
     <PauseButton/>
   </div>
 }
@@ -125,6 +128,20 @@ view CurlButton() {
   >
     <Icon name={icons.shell}/>
     "Hold to curl"
+  </button>
+}
+
+// It acts as it's pressed, since a finger makes no click while another holds the curl button.
+view TakeBackButton() {
+  <button
+    class="plain panel take-back"
+    title="Take back this roll (B)"
+    on.pointerdown={if event.button == 0 { game.take_back() }}
+    on.click={game.take_back()}
+    on.contextmenu.prevent={}
+  >
+    <Icon name={icons.undo_2}/>
+    "Take back"
   </button>
 }
 
