@@ -39,11 +39,16 @@ fn animate(canvas: HTMLCanvasElement) {
   // This stills the snowfall, the breeze and the aurora, which only move for show.
   is_calm = Window.matches_media("(prefers-reduced-motion: reduce)")
   var camera = wanted_camera(fit(pen))
+  var had_taken_back = false
   var last_frame = await Window.next_frame()
   loop {
     now = await Window.next_frame()
     seconds = min((now - last_frame) / 1000.0, longest_frame_seconds)
     last_frame = now
+
+    // A press is aimed through the camera, so gliding back after a take-back would steer it astray.
+    if game.life.summer.has_taken_back and not had_taken_back { camera = wanted_camera(fit(pen)) }
+    had_taken_back = game.life.summer.has_taken_back
     game.pass_time(seconds, input.controls(camera, game.drawn_place))
     camera = camera.eased_toward(wanted_camera(fit(pen)), seconds)
     draw(pen, camera, scenery, if is_calm { 0.0 } else { now / 1000.0 })

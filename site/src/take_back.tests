@@ -17,6 +17,12 @@ fn is_curled(tab: BrowserTab) -> Bool { tab.attribute(css(".curl"), "aria-presse
 
 fn is_offered(tab: BrowserTab) -> Bool { tab.count(css(".take-back")) == 1 }
 
+// This looks for the dark segment behind its neck.
+fn is_seen_in_middle(tab: BrowserTab) -> Bool {
+  neck = color_near_middle(tab, -4.5, 0.0)
+  neck.r < 110 and neck.g < 70 and neck.b < 60
+}
+
 // Presses B, and returns whether the panels changed.
 fn b_does_something(tab: BrowserTab) -> Bool {
   before = tab.screen()
@@ -119,7 +125,7 @@ test "a take-back to the thaw shows the caterpillar, and not the winter's blizza
   hold(tab, "space", 1s)
   tab.press("b")
   wait(250ms)
-  expect date(tab) == "June 15" and color_near_middle(tab, -150.0, -20.0).b < 150
+  expect date(tab) == "June 15" and is_seen_in_middle(tab)
 }
 
 test "a summer whose roll is taken back ends as if it had never curled up" {
@@ -239,4 +245,12 @@ test "the button can be pressed from the keyboard, and the keys work once it has
   expect date(tab) == "June 15" and snow_here(tab) == 55
   hold(tab, "space", 1s)
   expect is_curled(tab)
+}
+
+test "the picture cuts straight back, so that a finger that's leading it isn't misled" {
+  tab = hatch()
+  hold(tab, "space", 3s)
+  tab.press("b")
+  wait(250ms)
+  expect is_seen_in_middle(tab)
 }
