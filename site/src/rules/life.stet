@@ -58,6 +58,14 @@ pub type Life {
   claim every id in @summer.eaten { 0 <= id < @tundra.leaves.size }
   claim if @seasons.size == summer_count { @summer.tick == first_tick_of(@summer.thaw) }
   claim identical(@summer.footprints[0], checkpoint(@tundra, @seasons).place)
+  // No take-back reaches behind the thaw, or moves the start of the trail.
+  claim if @summer.latest_roll is some(start) {
+    start.tick >= first_tick_of(@summer.thaw)
+      and identical(start.footprints[0], checkpoint(@tundra, @seasons).place)
+      and if start.tick == first_tick_of(@summer.thaw) {
+        identical(start.caterpillar.spot(), checkpoint(@tundra, @seasons))
+      }
+  }
   // It has the moults that its earlier summers earned, so this one's growth brings none yet.
   claim @summer.moults == min(growth_of(@seasons) / 200, 6)
   // A leaf is bitter just when it was eaten in the summer before.
@@ -82,6 +90,7 @@ pub fn Life.new(take tundra: Tundra, take seasons: Seasons = []) -> Life {
   claim result.summer.day() == thaw_day((old tundra).land.snow_depth(start.place))
   claim identical(result.seasons, old seasons) and identical(result.tundra.value, old tundra)
   claim identical(result.summer.footprints, [start.place]) and result.summer.eaten.is_empty()
+  claim not result.summer.has_taken_back and result.summer.latest_roll is none
   claim if result.seasons.is_empty() {
     result.total_growth() == 0 and result.summer.moults == 0 and result.summer.bitter.is_empty()
   }
@@ -155,7 +164,17 @@ pub fn Life.advance(edit self, controls: Controls) -> Int? {
 }
 
 // Returns whether a roll was taken back.
-pub fn Life.take_back(edit self) -> Bool { @summer.take_back() }
+pub fn Life.take_back(edit self) -> Bool {
+  claim result == old @summer.can_take_back()
+  claim if not result { identical(self, old self) }
+  claim identical(@seasons, old @seasons) and identical(@tundra, old @tundra)
+
+  // No leaf comes back to be counted again, and no growth is lost.
+  claim identical(@summer.eaten, old @summer.eaten)
+  claim @total_leaves() == old @total_leaves() and @total_growth() == old @total_growth()
+
+  @summer.take_back()
+}
 
 // Sleeps through to the next thaw, if the frost has come.
 pub fn Life.overwinter(edit self) {
@@ -198,6 +217,9 @@ pub fn Life.overwinter(edit self) {
 
   // The forecast that was showing comes true.
   claim if is_due { @summer.thaw == thaw_day(old @snow_here()) }
+
+  // The next summer has its one take-back, and no roll to use it on yet.
+  claim if is_due { not @summer.has_taken_back and @summer.latest_roll is none }
 
   // The next summer's trail begins afresh.
   claim if is_due { identical(@summer.footprints, [frozen_at]) }

@@ -34,6 +34,12 @@ pub type Summer {
 }
   claim not @footprints.is_empty()
   claim @eaten.size <= @growth <= 5 * @eaten.size
+  claim if @caterpillar.posture == :curled { @latest_roll is not none and @last_curled == @tick }
+  claim if @latest_roll is some(start) {
+    start.tick < @last_curled <= @tick
+      and start.caterpillar.posture != :curled
+      and not start.footprints.is_empty()
+  }
 
 pub fn Summer.new(tundra: Tundra, start: Spot, moults: Moults = 0, bitter: [Int] = []) -> Summer {
   thaw = thaw_day(tundra.land.snow_depth(start.place))
@@ -70,6 +76,20 @@ pub fn Summer.advance(edit self, controls: Controls, tundra: Tundra) -> Int? {
   claim if not old @is_over() {
     identical(@caterpillar, (old @caterpillar).advanced(controls, tundra, old @tick))
   }
+
+  // A roll begins just when it curls up, and no tick gives back a take-back that's been used.
+  spec is_ball = not old @is_over() and controls.posture == :curled
+  claim if is_ball and old @caterpillar.posture != :curled {
+    @latest_roll is some(start)
+      and start.tick == old @tick
+      and identical(start.caterpillar, old @caterpillar)
+      and identical(start.footprints, old @footprints)
+  } else {
+    identical(@latest_roll, old @latest_roll)
+  }
+
+  claim @last_curled == (if is_ball { @tick } else { old @last_curled })
+  claim @has_taken_back == old @has_taken_back
 
   // No footprint is lost, and one is left at its head whenever that's 22 units from the last.
   spec last_print = old @footprints[@footprints.size - 1]
@@ -115,9 +135,13 @@ pub fn Summer.advance(edit self, controls: Controls, tundra: Tundra) -> Int? {
   }
 
   if @is_over() { return none }
-  if controls.posture == :curled { @note_roll() }
+  if controls.posture == :curled and @caterpillar.posture != :curled {
+    @latest_roll = RollStart { tick: @tick, caterpillar: @caterpillar, footprints: @footprints }
+  }
+
   @caterpillar.advance(controls, tundra, @tick)
   @tick += 1
+  if controls.posture == :curled { @last_curled = @tick }
   @leave_footprint()
   id = try @leaf_to_eat(tundra)
   gift = @taste_of(id).growth
@@ -133,16 +157,11 @@ pub fn Summer.advanced(self, controls: Controls, tundra: Tundra) -> (Summer, Int
   (next, leaf)
 }
 
-// The caterpillar is about to spend a tick as a ball.
-fn Summer.note_roll(edit self) {
-  if @caterpillar.posture != :curled {
-    @latest_roll = RollStart { tick: @tick, caterpillar: @caterpillar, footprints: @footprints }
-  }
-
-  @last_curled = @tick + 1
-}
-
 pub fn Summer.can_take_back(self) -> Bool {
+  spec has_just_uncurled = @latest_roll is not none and @tick - @last_curled < 3 * 60
+  spec is_fresh = @caterpillar.posture == :curled or has_just_uncurled
+  claim result == (is_fresh and not @has_taken_back and @tick < 70 * 60)
+
   @latest_roll is not none
     and @tick < @last_curled + offer_ticks
     and not @has_taken_back
@@ -152,6 +171,22 @@ pub fn Summer.can_take_back(self) -> Bool {
 // Returns to the moment before the latest roll, if that's on offer. A leaf that has been eaten
 // since then stays eaten, as it must for the whole summer.
 pub fn Summer.take_back(edit self) -> Bool {
+  claim result == old @can_take_back()
+  claim if not result { identical(self, old self) }
+  claim if result {
+    old @latest_roll is some(start)
+      and @tick == start.tick
+      and identical(@caterpillar, start.caterpillar)
+      and identical(@footprints, start.footprints)
+  }
+
+  claim if result {
+    @has_taken_back and @tick < old @tick and @caterpillar.posture != :curled
+  }
+
+  claim identical(@eaten, old @eaten) and @growth == old @growth
+  claim @thaw == old @thaw and @moults == old @moults and identical(@bitter, old @bitter)
+
   if not @can_take_back() { return false }
   start = @latest_roll.take() else panic("only a roll is offered")
   @tick = start.tick
