@@ -1,5 +1,64 @@
 # Reviews
 
+## January 9, 2027, a second look, at 0469023
+
+The code is the same as in the review below, whose findings still stand. I played the built page in
+Chromium, and looked where that one didn't. No real phone or other browser was tried.
+
+### Bugs
+
+1. **A page that was pinched larger can't be pinched back during a summer, and Pause is off the
+   screen.**
+   - Input: on a touch screen of 390 by 700, spread two fingers on the title's card, just above
+     Hatch, to read its small help at 1.4 times the size. Tap Hatch. Pinch in, anywhere.
+   - Right: the whole game can be seen, or can be brought back into view. The player needs the date
+     to choose where to freeze, and README.md gives Pause and Mute to a finger.
+   - Seen: the calendar, leaves, growth, advice, Pause and Mute are all off the screen, and the curl
+     button, the warmth and the map are cut. Pinches at seven places, a drag and a double tap left
+     it so, in two tries of two. The pinches steered the caterpillar instead, and the summer ran on.
+     A reload keeps the zoom too. Pinching on a card does undo it, as on the title.
+
+2. **Once the browser's graphics have been reset, the ground is gone and the picture smears.**
+   - Input: in Chromium with its canvases on the GPU, hatch and pause. Restart the GPU process, as a
+     driver's reset does. Resume, and crawl. I used DevTools' `Browser.crashGpuProcess`, with
+     `--enable-gpu --enable-gpu-rasterization --ignore-gpu-blocklist --use-gl=angle
+     --use-angle=swiftshader --enable-unsafe-swiftshader`.
+   - Right: the tundra and the map look as they did. The browser gives the canvas back, and says so
+     by `contextrestored`.
+   - Seen: there's no turf, and the land burns out to yellow, red and black. Each frame stays under
+     the next, so every leaf and boulder leaves a row of copies, and real leaves can't be told from
+     them. The map loses its island and its drifts. A reset on a winter's card smears the summer
+     after it too. A reload cures it, but gives up a summer that's under way.
+
+### For the owner to decide
+
+- **Should every winter that isn't saved say so?** README.md says, "If there's no room to save, the
+  game says so and goes on", but once that's dismissed, the next failure is silent. With winter 1
+  saved, fill the site's storage, play to winter 2, and click Dismiss. Winter 3's card has no
+  warning, just as when saving works again, and a reload offers "Continue from winter 1".
+- **Should Space press "Take back" when that button has the focus?** It curls instead, which begins
+  a new roll. Hatch on island 7, roll for two days, and reach the button by Shift+Tab. Press Space,
+  and then Enter. The take-back is spent on June 17 under 140 cm, and not June 15 under 55.
+- **Should a crawl key that's already down count on waking?** Hold ↑ on a winter's card, and press
+  Enter, which ends ↑'s repeating. Four days later, the caterpillar hasn't moved. It's like the held
+  Space in the first bug below.
+
+### Tried, and found right
+
+- The title, a summer, a winter, the flight and the ending on 352 sizes of screen, from 320 by 320
+  to 1920 by 1080. No panel or card overlaps another or leaves the screen, except on three sizes up
+  to 360 by 320. At 320 wide, the flight's caption loses 6 pixels of each margin, but no text.
+- The moth stays on the screen through its whole flight, for six lives that the simple player
+  lived, on three screens each.
+- 300 lives of random crawls, rolls and take-backs, on islands from 0 to nearly a million. None got
+  inside a boulder or made a summer that a save refuses. No boulder or shore lengthened a step by
+  more than 12%.
+- Letting go of the mouse over each button and outside the window. Escape on "Start over?" closes
+  just that question, and leaves the game paused.
+- Opening a second tab after a frost, and coming back: the summer is still there, paused.
+- Full storage: a failed Mute doesn't hide the first warning about the life, and once there's room,
+  the next frost saves all the winters.
+
 ## January 9, 2027, at a8f74b2
 
 I played the built page in Chromium, with keys, a mouse and emulated fingers, and ran the rules on
