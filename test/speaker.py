@@ -3,7 +3,7 @@
 
 The page is given an offline audio context, so that nothing here depends on timing.
 """
-import functools, http.server, json, os, shutil, signal, subprocess, tempfile, threading
+from support.chromium import open_browser
 
 SETUP = """
 localStorage.clear()
@@ -38,62 +38,12 @@ CASES = [
 ]
 
 
-class Chromium:
-    """Speaks the DevTools protocol over the pipes that Chromium expects as files 3 and 4."""
-
-    def __init__(self, profile):
-        program = os.environ.get("CHROME_PATH") or shutil.which("chromium")
-        self.process = subprocess.Popen(
-            ["sh", "-c", 'exec "$@" 3<&0 4>&1 >/dev/null 2>&1', "sh", program, "--headless",
-             "--no-sandbox", "--remote-debugging-pipe", f"--user-data-dir={profile}"],
-            stdin=subprocess.PIPE, stdout=subprocess.PIPE)
-        self.session = {}
-        page = self.call("Target.createTarget", url="about:blank")
-        self.session = self.call("Target.attachToTarget", flatten=True, **page)
-        self.call("Page.enable")
-
-    def wait_for(self, is_wanted):
-        while True:
-            message = json.loads(b"".join(iter(self.read_byte, b"\0")))
-            if is_wanted(message):
-                return message
-
-    def read_byte(self):
-        byte = self.process.stdout.read(1)
-        assert byte, "Chromium has stopped"
-        return byte
-
-    def call(self, method, **params):
-        request = {"id": 1, "method": method, "params": params, **self.session}
-        self.process.stdin.write(json.dumps(request).encode() + b"\0")
-        self.process.stdin.flush()
-        return self.wait_for(lambda message: "id" in message)["result"]
-
-    def visit(self, url):
-        self.call("Page.navigate", url=url)
-        self.wait_for(lambda message: message.get("method") == "Page.loadEventFired")
-
-    def evaluate(self, code):
-        reply = self.call("Runtime.evaluate", expression=code, awaitPromise=True, returnByValue=True)
-        assert "exceptionDetails" not in reply, reply
-        return reply["result"].get("value")
-
-
 def main():
-    signal.alarm(120)
-    files = functools.partial(http.server.SimpleHTTPRequestHandler, directory=os.environ["SITE"])
-    server = http.server.ThreadingHTTPServer(("127.0.0.1", 0), files)
-    threading.Thread(target=server.serve_forever, daemon=True).start()
-    with tempfile.TemporaryDirectory(ignore_cleanup_errors=True) as profile:
-        browser = Chromium(profile)
-
-        # Chromium ends when its pipes are closed.
-        with browser.process:
-            browser.call("Page.addScriptToEvaluateOnNewDocument", source=SETUP)
-            for steps, expected in CASES:
-                browser.visit(f"http://127.0.0.1:{server.server_port}/")
-                heard = browser.evaluate(f"record(async () => {{ {steps} }})")
-                assert heard == expected, f"after `{steps}`, the seconds with sound were {heard}"
+    with open_browser(SETUP, seconds=120) as browser:
+        for steps, expected in CASES:
+            browser.visit()
+            heard = browser.evaluate(f"record(async () => {{ {steps} }})")
+            assert heard == expected, f"after `{steps}`, the seconds with sound were {heard}"
 
 
 if __name__ == "__main__":

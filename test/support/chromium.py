@@ -1,0 +1,62 @@
+"""Opens the built page in Chromium, for the scripts that need more than a page test can do."""
+import contextlib, functools, http.server, json, os, shutil, signal, subprocess, tempfile, threading
+
+
+class Chromium:
+    """Speaks the DevTools protocol over the pipes that Chromium expects as files 3 and 4."""
+
+    def __init__(self, profile, address, flags):
+        program = os.environ.get("CHROME_PATH") or shutil.which("chromium")
+        self.process = subprocess.Popen(
+            ["sh", "-c", 'exec "$@" 3<&0 4>&1 >/dev/null 2>&1', "sh", program, "--headless",
+             "--no-sandbox", "--remote-debugging-pipe", f"--user-data-dir={profile}", *flags],
+            stdin=subprocess.PIPE, stdout=subprocess.PIPE)
+        self.address = address
+        self.session = {}
+        page = self.call("Target.createTarget", url="about:blank")
+        self.session = self.call("Target.attachToTarget", flatten=True, **page)
+        self.call("Page.enable")
+
+    def wait_for(self, is_wanted):
+        while True:
+            message = json.loads(b"".join(iter(self.read_byte, b"\0")))
+            if is_wanted(message):
+                return message
+
+    def read_byte(self):
+        byte = self.process.stdout.read(1)
+        assert byte, "Chromium has stopped"
+        return byte
+
+    def call(self, method, **params):
+        request = {"id": 1, "method": method, "params": params, **self.session}
+        self.process.stdin.write(json.dumps(request).encode() + b"\0")
+        self.process.stdin.flush()
+        reply = self.wait_for(lambda message: "id" in message)
+        assert "result" in reply, reply
+        return reply["result"]
+
+    def visit(self):
+        self.call("Page.navigate", url=self.address)
+        self.wait_for(lambda message: message.get("method") == "Page.loadEventFired")
+
+    def evaluate(self, code):
+        reply = self.call("Runtime.evaluate", expression=code, awaitPromise=True, returnByValue=True)
+        assert "exceptionDetails" not in reply, reply
+        return reply["result"].get("value")
+
+
+@contextlib.contextmanager
+def open_browser(setup, seconds, flags=()):
+    """Runs `setup` before each page that's visited, and ends the script after `seconds`."""
+    signal.alarm(seconds)
+    files = functools.partial(http.server.SimpleHTTPRequestHandler, directory=os.environ["SITE"])
+    server = http.server.ThreadingHTTPServer(("127.0.0.1", 0), files)
+    threading.Thread(target=server.serve_forever, daemon=True).start()
+    with tempfile.TemporaryDirectory(ignore_cleanup_errors=True) as profile:
+        browser = Chromium(profile, f"http://127.0.0.1:{server.server_port}/", flags)
+
+        # Chromium ends when its pipes are closed.
+        with browser.process:
+            browser.call("Page.addScriptToEvaluateOnNewDocument", source=setup)
+            yield browser
