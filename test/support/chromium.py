@@ -36,14 +36,27 @@ class Chromium:
         assert "result" in reply, reply
         return reply["result"]
 
-    def visit(self):
-        self.call("Page.navigate", url=self.address)
+    def visit(self, query=""):
+        self.call("Page.navigate", url=self.address + query)
         self.wait_for(lambda message: message.get("method") == "Page.loadEventFired")
 
     def evaluate(self, code):
         reply = self.call("Runtime.evaluate", expression=code, awaitPromise=True, returnByValue=True)
         assert "exceptionDetails" not in reply, reply
         return reply["result"].get("value")
+
+    def wait_until(self, condition):
+        is_met = self.evaluate(f"""(async () => {{
+          for (let tries = 0; tries < 1000; tries++) {{
+            if ({condition}) return true
+            await new Promise(done => setTimeout(done, 20))
+          }}
+        }})()""")
+        assert is_met, f"`{condition}` never came true"
+
+    def wait_for_frames(self, count):
+        for _ in range(count):
+            self.evaluate("new Promise(requestAnimationFrame)")
 
 
 @contextlib.contextmanager
