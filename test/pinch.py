@@ -1,5 +1,6 @@
 #!/usr/bin/env python3
 """Pinches the built page on a touch screen. In a page test, a zoom ends as the fingers lift."""
+import itertools
 from support.chromium import open_browser
 
 WIDTH, HEIGHT = 390, 700
@@ -87,10 +88,70 @@ def enlarged_title_can_be_undone(phone):
     phone.expect_whole_summer("after a pinch on the title")
 
 
+# The way to each card that a summer follows, and its button.
+CARDS = {
+    "title": (False, [], ".title .primary"),
+    "winter": (True, [(".title .primary", ".winter")], ".winter button"),
+    "pause": (False, [(".title .primary", ".hud"), (".pause", "dialog")], "dialog .primary"),
+}
+
+
+def any_enlarged_card_can_be_undone(phone):
+    for (card, (has_save, taps, button)), gap in itertools.product(CARDS.items(), [135, 260, 380]):
+        phone.open(has_save)
+        for target, result in taps:
+            phone.tap(target)
+            phone.wait_for(result)
+        _, y = phone.middle(button)
+        phone.pinch((WIDTH / 2, y - 45), 100, gap)
+        assert phone.scale() > 1, f"the {card} card enlarges"
+        phone.browser.evaluate(f"document.querySelector('{button}').click()")
+        phone.wait_for(".hud")
+        phone.pinch((WIDTH / 2, 100), 380, 60)
+        phone.expect_whole_summer(f"after a pinch to {gap} pixels on the {card} card")
+
+
+def start_summer(phone):
+    """Hatches and curls up, so that every button is there for as long as it's wanted."""
+    phone.open()
+    phone.tap(".title .primary")
+    phone.wait_for(".hud")
+    phone.browser.call("Input.dispatchKeyEvent", type="keyDown", key="s", code="KeyS")
+    phone.wait_for(".take-back")
+
+
+def nothing_blocks_a_pinch_once_enlarged(phone):
+    """Any one thing may fill the screen, if the page is enlarged far enough."""
+    start_summer(phone)
+    phone.browser.call("Emulation.setPageScaleFactor", pageScaleFactor=5)
+    phone.browser.wait_for_frames(3)
+    blockers = phone.browser.evaluate("""[...document.querySelectorAll("*")]
+      .filter(it => !/auto|manipulation|pinch-zoom/.test(getComputedStyle(it).touchAction))
+      .map(it => it.id || it.className)""")
+    assert not blockers, f"a pinch can't begin on {blockers}"
+
+
+def two_fingers_never_zoom_a_summer(phone):
+    start_summer(phone)
+    phone.browser.evaluate("addEventListener('pointercancel', () => window.hasLetGo = true)")
+
+    # "Take back" comes last, since it goes once it's touched.
+    places = {part: phone.middle(part) for part in ["#stage", *SUMMER, ".take-back"]}
+    pairs = [(part, part) for part in places] + [("#stage", ".pause"), (".mute", ".curl")]
+    for first, second in sorted(pairs, key=lambda pair: ".take-back" in pair):
+        (x, y), (other_x, other_y) = places[first], places[second]
+        phone.slide([(x - 8, y), (other_x + 8, other_y)], [(5, 5), (WIDTH - 5, HEIGHT - 5)])
+        assert phone.scale() == 1, f"fingers on {first} and {second} zoomed the page"
+        assert not phone.browser.evaluate("window.hasLetGo"), f"{first} or {second} was let go"
+
+
 def main():
     with open_browser(SETUP, seconds=300) as browser:
         phone = Phone(browser)
         enlarged_title_can_be_undone(phone)
+        any_enlarged_card_can_be_undone(phone)
+        nothing_blocks_a_pinch_once_enlarged(phone)
+        two_fingers_never_zoom_a_summer(phone)
 
 
 if __name__ == "__main__":
