@@ -27,14 +27,20 @@ main {
   overflow: hidden;
   background: #0c1428;
   color: var(--paper);
+
+  /* What the browser may make of fingers on the tundra and on a summer's buttons. */
+  --gestures: none;
 }
+
+/* Those may be all that's in view of an enlarged page, so a pinch on them has to bring it back. */
+main.enlarged { --gestures: pinch-zoom }
 
 #stage {
   position: absolute;
   inset: 0;
   width: 100%;
   height: 100%;
-  touch-action: none;
+  touch-action: var(--gestures);
   user-select: none;
   cursor: crosshair;
 }

@@ -1,14 +1,12 @@
 #!/usr/bin/env python3
 """Pinches the built page on a touch screen. In a page test, a zoom ends as the fingers lift."""
-import itertools
+import itertools, math
 from support.chromium import open_browser
 
 WIDTH, HEIGHT = 390, 700
 
 SETUP = """
 localStorage.clear()
-const winter = { end: { place: { x: 2000, y: 1300 }, heading: 0 }, leaves: 0, trail: [] }
-if (location.search) localStorage.checkpoint = JSON.stringify({ seed: 7, seasons: [winter] })
 
 // An element's left, top, right and bottom on the glass, however far the page is enlarged.
 window.edges = selector => {
@@ -18,19 +16,20 @@ window.edges = selector => {
 }
 """
 
+SAVE = """
+const winter = { end: { place: { x: 2000, y: 1300 }, heading: 0 }, leaves: 0, trail: [] }
+localStorage.checkpoint = JSON.stringify({ seed: 7, seasons: [winter] })
+"""
+
 SUMMER = [".calendar", ".meals", ".warmth", ".forecast", ".curl", ".pause", ".mute"]
 
 
 class Phone:
     def __init__(self, browser):
         self.browser = browser
-        browser.call("Emulation.setDeviceMetricsOverride",
-                     width=WIDTH, height=HEIGHT, deviceScaleFactor=1, mobile=True)
-        browser.call("Emulation.setTouchEmulationEnabled", enabled=True, maxTouchPoints=5)
 
     def open(self, has_save=False):
-        self.browser.visit("?saved" if has_save else "")
-        self.browser.call("Emulation.setPageScaleFactor", pageScaleFactor=1)
+        self.browser.visit(SETUP + (SAVE if has_save else ""), touch_screen=(WIDTH, HEIGHT))
         self.wait_for(".title")
 
     def wait_for(self, selector):
@@ -107,7 +106,10 @@ def any_enlarged_card_can_be_undone(phone):
         assert phone.scale() > 1, f"the {card} card enlarges"
         phone.browser.evaluate(f"document.querySelector('{button}').click()")
         phone.wait_for(".hud")
-        phone.pinch((WIDTH / 2, 100), 380, 60)
+
+        # One pinch across this screen shrinks the page by no more than 2.8 times.
+        for _ in range(math.ceil(math.log(phone.scale(), 2.8))):
+            phone.pinch((WIDTH / 2, 100), 380, 60)
         phone.expect_whole_summer(f"after a pinch to {gap} pixels on the {card} card")
 
 
@@ -146,7 +148,7 @@ def two_fingers_never_zoom_a_summer(phone):
 
 
 def main():
-    with open_browser(SETUP, seconds=300) as browser:
+    with open_browser(seconds=300) as browser:
         phone = Phone(browser)
         enlarged_title_can_be_undone(phone)
         any_enlarged_card_can_be_undone(phone)

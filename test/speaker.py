@@ -39,9 +39,9 @@ CASES = [
 
 
 def main():
-    with open_browser(SETUP, seconds=120) as browser:
+    with open_browser(seconds=120) as browser:
         for steps, expected in CASES:
-            browser.visit()
+            browser.visit(SETUP)
             heard = browser.evaluate(f"record(async () => {{ {steps} }})")
             assert heard == expected, f"after `{steps}`, the seconds with sound were {heard}"
 

@@ -1,3 +1,4 @@
+import browser
 import widgets/dialog
 import widgets/shortcuts { Command }
 import ./chimes
@@ -26,6 +27,17 @@ const commands: List<Command<Shortcut>> = [
 
 var listener = shortcuts.Listener()
 
+// Whether a pinch has made the page larger than the screen.
+var is_enlarged = false
+
+task follow_pinches {
+  view = window.visual_viewport else return
+  loop {
+    @is_enlarged = view.scale > 1.001
+    _ = await view.next_resize()
+  }
+}
+
 // A summer is too short to spend in another window.
 task pause_when_left {
   loop {
@@ -49,7 +61,12 @@ fn press_key(event: KeyEvent) {
 }
 
 view Page() {
-  <main class="dark" on.keydown={press_key(event)} on.keyup={input.key_up(event)}>
+  <main
+    class="dark"
+    class.enlarged={@is_enlarged}
+    on.keydown={press_key(event)}
+    on.keyup={input.key_up(event)}
+  >
     <Stage key={game.seed}/>
     if game.phase is :playing | :paused { <Hud/> }
     match game.phase {

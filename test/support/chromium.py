@@ -12,10 +12,7 @@ class Chromium:
              "--no-sandbox", "--remote-debugging-pipe", f"--user-data-dir={profile}", *flags],
             stdin=subprocess.PIPE, stdout=subprocess.PIPE)
         self.address = address
-        self.session = {}
-        page = self.call("Target.createTarget", url="about:blank")
-        self.session = self.call("Target.attachToTarget", flatten=True, **page)
-        self.call("Page.enable")
+        self.tab = None
 
     def wait_for(self, is_wanted):
         while True:
@@ -36,8 +33,21 @@ class Chromium:
         assert "result" in reply, reply
         return reply["result"]
 
-    def visit(self, query=""):
-        self.call("Page.navigate", url=self.address + query)
+    def visit(self, setup, touch_screen=None):
+        """Opens the page in a new tab, which runs `setup` first. A touch screen is given by its size."""
+        self.session = {}
+        if self.tab:
+            self.call("Target.closeTarget", **self.tab)
+        self.tab = self.call("Target.createTarget", url="about:blank")
+        self.session = self.call("Target.attachToTarget", flatten=True, **self.tab)
+        self.call("Page.enable")
+        self.call("Page.addScriptToEvaluateOnNewDocument", source=setup)
+        if touch_screen:
+            width, height = touch_screen
+            self.call("Emulation.setDeviceMetricsOverride",
+                      width=width, height=height, deviceScaleFactor=1, mobile=True)
+            self.call("Emulation.setTouchEmulationEnabled", enabled=True, maxTouchPoints=5)
+        self.call("Page.navigate", url=self.address)
         self.wait_for(lambda message: message.get("method") == "Page.loadEventFired")
 
     def evaluate(self, code):
@@ -60,8 +70,8 @@ class Chromium:
 
 
 @contextlib.contextmanager
-def open_browser(setup, seconds, flags=()):
-    """Runs `setup` before each page that's visited, and ends the script after `seconds`."""
+def open_browser(seconds, flags=()):
+    """Serves the built page, and ends the script if it takes longer than `seconds`."""
     signal.alarm(seconds)
     files = functools.partial(http.server.SimpleHTTPRequestHandler, directory=os.environ["SITE"])
     server = http.server.ThreadingHTTPServer(("127.0.0.1", 0), files)
@@ -71,5 +81,4 @@ def open_browser(setup, seconds, flags=()):
 
         # Chromium ends when its pipes are closed.
         with browser.process:
-            browser.call("Page.addScriptToEvaluateOnNewDocument", source=setup)
             yield browser

@@ -33,6 +33,7 @@ section.panel, .meals { padding: 0.7rem 0.9rem }
   margin-right: calc(var(--tool-size) + 0.4rem);
   border: 0;
   pointer-events: auto;
+  touch-action: var(--gestures);
 }
 
 .figure {
@@ -92,7 +93,7 @@ section.panel, .meals { padding: 0.7rem 0.9rem }
   padding: 0.7rem 0.9rem;
   background: var(--night);
   pointer-events: auto;
-  touch-action: none;
+  touch-action: var(--gestures);
 }
 
 /* It takes no room in the grid, so nothing moves under a finger as it comes and goes. */

@@ -6,4 +6,5 @@
   margin: 0;
   padding: 0;
   border: 0;
+  touch-action: var(--gestures);
 }
