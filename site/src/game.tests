@@ -1,6 +1,6 @@
 // Keeping time, pausing, saving and starting over.
 import test_tabs { BrowserTab, css, role, wait }
-import ./helpers { figures, hatch, hold, leaves, open_game, open_saved, panel, snow_here }
+import ./helpers { figures, hatch, hold, is_paused, leaves, open_game, open_saved, panel, snow_here }
 import ./rules/life { Season }
 import ./rules/tundra { Spot }
 
@@ -170,8 +170,6 @@ test "Escape pauses even if it's held long enough to repeat" {
   wait(3s)
   expect panel(tab, "Calendar")[0] == "June 15"
 }
-
-fn is_paused(tab: BrowserTab) -> Bool { tab.count(role(:dialog, "Paused")) == 1 }
 
 // The wait keeps the next click from counting as the second half of a double one.
 fn click_pause_or_resume(tab: BrowserTab) {

@@ -24,6 +24,23 @@ pub fn hatch() -> BrowserTab {
   tab
 }
 
+pub fn hatch_by_touch(width: Int = 390, height: Int = 700) -> BrowserTab {
+  tab = open_blank_tab()
+  tab.add_touch_screen()
+  tab.resize(width, height)
+  tab.set_frame_rate(4)
+  tab.visit("/")
+  tab.tap("Hatch")
+  tab
+}
+
+pub fn tap_with(tab: BrowserTab, button: Str, finger: Int) {
+  tab.finger_down(button, 15.0, 15.0, finger: finger)
+  tab.finger_up(finger: finger)
+}
+
+pub fn is_paused(tab: BrowserTab) -> Bool { tab.count(role(:dialog, "Paused")) == 1 }
+
 pub fn hold(tab: BrowserTab, key: Str, time: Duration) {
   tab.key_down(key)
   wait(time)

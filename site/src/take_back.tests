@@ -1,8 +1,8 @@
 // Taking back a roll, in the page. At four frames a second, each frame is a quarter of a day.
-import test_tabs { BrowserTab, becomes_true, css, open_blank_tab, wait }
+import test_tabs { BrowserTab, becomes_true, css, wait }
 import ./checkpoint
 import ./helpers {
-  color_near_middle, degrees, figures, hatch, hold, leaves, open_in, panel, snow_here,
+  color_near_middle, degrees, figures, hatch, hatch_by_touch, hold, leaves, open_in, panel, snow_here,
   wait_for_winter,
 }
 import ./rules/caterpillar { Controls }
@@ -208,12 +208,7 @@ test "the frost ends the offer, even for a ball" {
 test "one finger takes a roll back while another holds the curl button, and neither steers" {
   set_time_limit(180s)
   (width, height) = each((568, 320), (320, 568))
-  tab = open_blank_tab()
-  tab.add_touch_screen()
-  tab.resize(width, height)
-  tab.set_frame_rate(4)
-  tab.visit("/")
-  tab.tap("Hatch")
+  tab = hatch_by_touch(width: width, height: height)
   tab.finger_down("Hold to curl", 15.0, 15.0)
   wait(3s)
   expect snow_here(tab) > 110
