@@ -6,6 +6,7 @@ import ./game
 import ./input
 import ./speaker { BrowserSpeaker, Speaker }
 import ./stage { Stage }
+import ./taps
 import ./views/cards { TitleCard, WinterCard }
 import ./views/ending { EndingCard, FlightCaption }
 import ./views/hud { Hud }
@@ -66,6 +67,7 @@ view Page() {
     class.enlarged={@is_enlarged}
     on.keydown={press_key(event)}
     on.keyup={input.key_up(event)}
+    on.touchstart={taps.note_landing(event.handle)}
   >
     <Stage key={game.seed}/>
     if game.phase is :playing | :paused { <Hud/> }

@@ -9,6 +9,7 @@ import ../rules/calendar { date, days_of_june, days_until_frost, frost_day, thaw
 import ../rules/growth { sweet_taste }
 import ../rules/life { summer_count }
 import ../rules/warmth
+import ../taps
 
 pub view Hud() {
   <div class="hud">
@@ -146,7 +147,7 @@ view TakeBackButton() {
 }
 
 view PauseButton() {
-  <button class="icon panel pause" aria-label="Pause" title="Pause (P)" on.click={game.pause()}>
+  <button class="icon panel pause" aria-label="Pause" title="Pause (P)" on.click={game.pause()} on.touchend={taps.if_no_click_comes(event.handle, game.pause)}>
     <Icon name={icons.pause}/>
   </button>
 }

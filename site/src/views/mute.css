@@ -8,3 +8,6 @@
   border: 0;
   touch-action: var(--gestures);
 }
+
+/* The icon is replaced at each press, and a finger that had landed on it would go unheard. */
+.mute > :global(svg) { pointer-events: none }

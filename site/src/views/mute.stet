@@ -3,6 +3,7 @@ import browser
 import icons { Icon }
 import widgets/shortcuts { Command }
 import ../chimes
+import ../taps
 
 const commands: List<Command<Text>> = [Command { id: "mute", label: "Mute", keys: "m" }]
 
@@ -20,6 +21,7 @@ pub view MuteButton() {
       on.mount={Window.show_above_modals(element)}
       on.mousedown.prevent={}
       on.click={chimes.toggle()}
+      on.touchend={taps.if_no_click_comes(event.handle, chimes.toggle)}
     >
       if chimes.is_muted { <Icon name={icons.volume_x}/> } else { <Icon name={icons.volume_2}/> }
     </button>

@@ -1,6 +1,7 @@
 /* This leaves the dialog room for its own padding, so that only the help ever scrolls. */
 .stack { display: flex; flex-direction: column; max-height: calc(100dvh - 2 * var(--corner) - 3.5rem) }
 h1 { margin: 0 }
+.primary { touch-action: var(--gestures) }
 
 @media (aspect-ratio > 1.2) {
   .stack { max-height: calc(100dvh - 6rem) }
