@@ -1,6 +1,8 @@
 // Keeping time, pausing, saving and starting over.
 import test_tabs { BrowserTab, css, role, wait }
-import ./helpers { figures, hatch, hold, is_paused, leaves, open_game, open_saved, panel, snow_here }
+import ./helpers {
+  figures, hatch, hold, is_paused, leaves, open_game, open_saved, panel, snow_here,
+}
 import ./rules/life { Season }
 import ./rules/tundra { Spot }
 

@@ -3,7 +3,8 @@ import json
 import test_tabs { BrowserTab, TestColor, becomes_true, css, open_blank_tab, role, wait }
 import ./checkpoint { Checkpoint }
 import ./game { Phase }
-import ./rules/life { Season, Seasons }
+import ./rules/caterpillar { Controls }
+import ./rules/life { Life, Season, Seasons }
 import ./rules/tundra { Tundra }
 import ./rules/vector { Vector }
 
@@ -50,6 +51,9 @@ pub fn hold(tab: BrowserTab, key: Str, time: Duration) {
 // The lines of one of the panels, below its heading.
 pub fn panel(tab: BrowserTab, name: Str) -> List<Text> { tab.texts(css("[aria-label={name}] p")) }
 
+pub fn date(tab: BrowserTab) -> Text { panel(tab, "Calendar")[0] }
+pub fn is_curled(tab: BrowserTab) -> Bool { tab.attribute(css(".curl"), "aria-pressed") == "true" }
+
 pub fn first_number(text: Str) -> Int {
   text.words().list().filter_map(word => word.to_int()).first() else panic("there's no number")
 }
@@ -74,6 +78,17 @@ pub fn figures(tab: BrowserTab) -> List<Text> { tab.texts(css(".sheet dd")) }
 
 pub fn wait_for_winter(tab: BrowserTab) {
   expect becomes_true(80s, () => tab.count(css(".winter")) == 1)
+}
+
+// The first summer's trail is that of a caterpillar that crawled straight on until the frost.
+pub fn expect_straight_crawl_to_be_saved(tab: BrowserTab) {
+  var model = Life(Tundra(7))
+  while not model.summer.is_over() { _ = model.advance(Controls { posture: :crawling }) }
+  saved = checkpoint.read_checkpoint(tab.stored(:local, "checkpoint") else panic("it was saved"))
+    else panic("it can be read")
+  trail = model.summer.trail()
+  expect saved.seasons[0].trail.size == trail.size
+  for i, point in saved.seasons[0].trail { expect point.distance_to(trail[i]) < 1e-6 }
 }
 
 // Opens the page as someone who has lived these summers on the first island.

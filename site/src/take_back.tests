@@ -1,19 +1,14 @@
 // Taking back a roll, in the page. At four frames a second, each frame is a quarter of a day.
 import test_tabs { BrowserTab, becomes_true, css, wait }
-import ./checkpoint
 import ./helpers {
-  color_near_middle, degrees, figures, hatch, hatch_by_touch, hold, leaves, open_in, panel, snow_here,
-  wait_for_winter,
+  color_near_middle, date, degrees, expect_straight_crawl_to_be_saved, figures, hatch,
+  hatch_by_touch, hold, is_curled, leaves, open_in, panel, snow_here, wait_for_winter,
 }
 import ./rules/caterpillar { Controls }
 import ./rules/life { Life }
 import ./rules/tundra { Tundra }
 
 with test_tabs
-
-fn date(tab: BrowserTab) -> Text { panel(tab, "Calendar")[0] }
-
-fn is_curled(tab: BrowserTab) -> Bool { tab.attribute(css(".curl"), "aria-pressed") == "true" }
 
 fn is_offered(tab: BrowserTab) -> Bool { tab.count(css(".take-back")) == 1 }
 
@@ -142,13 +137,7 @@ test "a summer whose roll is taken back ends as if it had never curled up" {
   tab.key_down("up")
   wait_for_winter(tab)
   expect figures(tab) == ["7", "26", "0 cm", "June 1"]
-  var model = Life(Tundra(7))
-  while not model.summer.is_over() { _ = model.advance(Controls { posture: :crawling }) }
-  saved = checkpoint.read_checkpoint(tab.stored(:local, "checkpoint") else panic("it was saved"))
-    else panic("it can be read")
-  trail = model.summer.trail()
-  expect saved.seasons[0].trail.size == trail.size
-  for i, point in saved.seasons[0].trail { expect point.distance_to(trail[i]) < 1e-6 }
+  expect_straight_crawl_to_be_saved(tab)
 }
 
 test "the button stays for three days after it uncurls, which a pause doesn't use up" {

@@ -147,7 +147,13 @@ view TakeBackButton() {
 }
 
 view PauseButton() {
-  <button class="icon panel pause" aria-label="Pause" title="Pause (P)" on.click={game.pause()} on.touchend={taps.if_no_click_comes(event.handle, game.pause)}>
+  <button
+    class="icon panel pause"
+    aria-label="Pause"
+    title="Pause (P)"
+    on.click={game.pause()}
+    on.touchend={taps.if_no_click_comes(event.handle, game.pause)}
+  >
     <Icon name={icons.pause}/>
   </button>
 }

@@ -14,7 +14,14 @@ pub view PauseDialog() {
       <h1>"Paused"</h1>
       <div class="prose"><Help/></div>
       <div class="row">
-        <button class="primary" autofocus on.click={game.resume()} on.touchend={taps.if_no_click_comes(event.handle, game.resume)}>"Resume"</button>
+        <button
+          class="primary"
+          autofocus
+          on.click={game.resume()}
+          on.touchend={taps.if_no_click_comes(event.handle, game.resume)}
+        >
+          "Resume"
+        </button>
         <button class="ghost" on.click={game.ask_to_start_over()}>"Start over"</button>
       </div>
     </div>
