@@ -74,11 +74,16 @@ pub fn take_wing() {
 
 pub fn land() { enter(:ending) }
 
+// A pause changes nothing about the summer, or about what the player is holding down.
 pub fn pause() {
+  claim identical((@life, @ticker, input.held), old (@life, @ticker, input.held))
+
   if @phase == :playing { enter(:paused) }
 }
 
 pub fn resume() {
+  claim identical((@life, @ticker, input.held), old (@life, @ticker, input.held))
+
   if @phase == :paused { enter(:playing) }
 }
 

@@ -25,6 +25,9 @@ var on_curl_button = Presses()
 // Once a roll has been taken back, a curl key only counts if it's been pressed anew since then.
 var pressed_anew: Set<Text>? = none
 
+// All of that, for claims to speak of.
+pub live held = (@held_keys, @on_stage, @on_curl_button, @pressed_anew)
+
 fn note_if_fresh(event: KeyEvent) {
   if not event.repeat and edit @pressed_anew is some(codes) { codes.add(event.code) }
 }

@@ -1,8 +1,8 @@
 // A pause changes nothing about the summer. At four frames a second, a frame is a quarter of a day.
-import test_tabs { BrowserTab, wait }
+import test_tabs { BrowserTab, css, wait }
 import ./helpers {
   date, degrees, expect_straight_crawl_to_be_saved, figures, hatch, hatch_by_touch, is_curled,
-  snow_here, tap_with, wait_for_winter,
+  is_paused, leaves, snow_here, tap_with, wait_for_winter,
 }
 
 with test_tabs
@@ -110,4 +110,115 @@ test "a crawl that's held through a pause makes the same summer as one with no p
   wait_for_winter(tab)
   expect figures(tab) == ["7", "26", "0 cm", "June 1"]
   expect_straight_crawl_to_be_saved(tab)
+}
+
+type Hold =
+  | crawl_key
+  | turn_key
+  | curl_key
+  | finger_leads
+  | mouse_leads
+  | finger_curls
+  | mouse_curls
+
+// What becomes of it halfway through, which is when the pause comes.
+type Change = stays | slides | lifts
+
+table key_of(hold: Hold) -> Str? {
+  :crawl_key => some("up")
+  :turn_key  => some("left")
+  :curl_key  => some("space")
+  else       => none
+}
+
+// Where on the screen it's pressed.
+fn place_of(tab: BrowserTab, hold: Hold) -> (F64, F64) {
+  button = tab.bounding_box(css(".curl"))
+  match hold {
+    :finger_curls | :mouse_curls => (button.x + 15.0, button.y + 15.0)
+    :finger_leads => (400.0, 170.0)
+    else => (40.0, 170.0)
+  }
+}
+
+fn begin(tab: BrowserTab, hold: Hold) {
+  (x, y) = place_of(tab, hold)
+  if key_of(hold) is some(key) {
+    tab.key_down(key)
+  } else if hold is :finger_leads | :finger_curls {
+    tab.finger_down(css("main"), x, y)
+  } else {
+    tab.point_at(css("main"), x, y)
+    tab.pointer_down()
+  }
+}
+
+// A key repeats, since it can't slide. A step can only be aimed at what's in front.
+fn slide(tab: BrowserTab, hold: Hold) {
+  front = css(if is_paused(tab) { "dialog" } else { "main" })
+  ((x, y), origin) = (place_of(tab, hold), tab.bounding_box(front))
+  if key_of(hold) is some(key) {
+    tab.key_repeat(key)
+  } else if hold is :finger_leads | :finger_curls {
+    tab.finger_move(front, x - origin.x, y + 90.0 - origin.y)
+  } else {
+    tab.point_at(front, x - origin.x, y + 90.0 - origin.y)
+  }
+}
+
+fn lift(tab: BrowserTab, hold: Hold) {
+  if key_of(hold) is some(key) {
+    tab.key_up(key)
+  } else if hold is :finger_leads | :finger_curls {
+    tab.finger_up()
+  } else {
+    tab.pointer_up()
+  }
+}
+
+// Plays a summer with every kind of hold, and returns what the panels showed, and then the save.
+fn play_every_hold(has_pauses: Bool) -> List<Text> {
+  tab = hatch()
+  var seen = List<Text>()
+  for change in Change.all {
+    for hold in Hold.all {
+      begin(tab, hold)
+      wait(750ms)
+      if has_pauses {
+        tab.press("p")
+        wait(500ms)
+      }
+
+      if change == :slides { slide(tab, hold) }
+      if change == :lifts { lift(tab, hold) }
+      if has_pauses { tab.press("escape") }
+      wait(500ms)
+      seen.push("{hold.name} {change.name}: {tab.screen()}")
+      if change != :lifts { lift(tab, hold) }
+      wait(250ms)
+    }
+  }
+
+  wait_for_winter(tab)
+  seen.push(tab.stored(:local, "checkpoint") else panic("it was saved"))
+  tab.store(:local, "checkpoint", none)
+  tab.close()
+  seen
+}
+
+test "whatever is held, moved or let go during a pause, the summer is the same as with no pause" {
+  set_time_limit(400s)
+  (plain, paused) = (play_every_hold(false), play_every_hold(true))
+  for i, expected in plain { expect paused[i] == expected }
+}
+
+test "a key that's let go while Start over is asking counts as let go, and another stays held" {
+  tab = hatch()
+  for key in ["up", "s"] { tab.key_down(key) }
+  wait(250ms)
+  for button in ["Pause", "Start over"] { tab.click(button) }
+  tab.key_up("s")
+  for button in ["Cancel", "Resume"] { tab.click(button) }
+  wait(5s)
+  expect not is_curled(tab) and leaves(tab) > 0
 }
