@@ -39,11 +39,10 @@ task follow_pinches {
   }
 }
 
-// A summer is too short to spend in another window.
 task pause_when_left {
   loop {
     await Window.wait_for(["blur", "visibilitychange"])
-    game.pause()
+    game.leave_window()
   }
 }
 
@@ -67,6 +66,8 @@ view Page() {
     class.enlarged={@is_enlarged}
     on.keydown={press_key(event)}
     on.keyup={input.key_up(event)}
+    on.pointerup={input.pointer_up(event)}
+    on.pointercancel={input.pointer_up(event)}
     on.touchstart={taps.note_landing(event.handle)}
   >
     <Stage key={game.seed}/>

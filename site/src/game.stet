@@ -49,7 +49,7 @@ pub live moth_flight = Flight(if @life.is_moth() { @life.seasons[..] } else { []
 // From 0 to 1, as the frost takes hold at the end of a summer.
 pub live frost = if @phase == :freezing { min(@phase_seconds / freezing_seconds, 1.0) } else { 0.0 }
 
-// Keys and presses that were held in the last phase may never be reported as let go.
+// Each screen starts with nothing held. A pause is part of its summer, so it doesn't come by this.
 fn enter(phase: Phase) {
   input.release_all()
   @phase = phase
@@ -76,15 +76,24 @@ pub fn land() { enter(:ending) }
 
 // A pause changes nothing about the summer, or about what the player is holding down.
 pub fn pause() {
+  claim @phase == (if old @phase == :playing { :paused } else { old @phase })
   claim identical((@life, @ticker, input.held), old (@life, @ticker, input.held))
 
-  if @phase == :playing { enter(:paused) }
+  if @phase == :playing { @phase = :paused }
 }
 
 pub fn resume() {
+  claim @phase == (if old @phase == :paused { :playing } else { old @phase })
   claim identical((@life, @ticker, input.held), old (@life, @ticker, input.held))
 
-  if @phase == :paused { enter(:playing) }
+  if @phase == :paused { @phase = :playing }
+}
+
+// A summer is too short to spend in another window, where nothing is heard being let go.
+pub fn leave_window() {
+  input.release_all()
+  input.let_go_of_curl()
+  pause()
 }
 
 pub fn take_back() {

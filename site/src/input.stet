@@ -18,32 +18,33 @@ table move_for(code: Str) -> Move? {
   else                             => none
 }
 
-var held_keys = Set<Text>()
-var on_stage = Presses()
-var on_curl_button = Presses()
+// What the player is holding down.
+pub type Held {
+  keys: Set<Text> = Set(),
+  on_stage: Presses = Presses(),
+  on_curl_button: Presses = Presses(),
+  // After a take-back, or leaving the window, a curl key only counts if it's been pressed anew.
+  pressed_anew: Set<Text>? = none,
+}
 
-// Once a roll has been taken back, a curl key only counts if it's been pressed anew since then.
-var pressed_anew: Set<Text>? = none
-
-// All of that, for claims to speak of.
-pub live held = (@held_keys, @on_stage, @on_curl_button, @pressed_anew)
+pub var held = Held {}
 
 fn note_if_fresh(event: KeyEvent) {
-  if not event.repeat and edit @pressed_anew is some(codes) { codes.add(event.code) }
+  if not event.repeat and edit @held.pressed_anew is some(codes) { codes.add(event.code) }
 }
 
 fn counts_as_let_go(code: Str) -> Bool {
-  move_for(code) == some(:curl) and @pressed_anew is some(codes) and not codes.has(code)
+  move_for(code) == some(:curl) and @held.pressed_anew is some(codes) and not codes.has(code)
 }
 
 pub fn key_down(event: KeyEvent) {
   note_if_fresh(event)
   if move_for(event.code) is none or event.ctrl or event.meta or event.alt { return }
   event.prevent_default()
-  if not counts_as_let_go(event.code) { @held_keys.add(event.code) }
+  if not counts_as_let_go(event.code) { @held.keys.add(event.code) }
 }
 
-pub fn key_up(event: KeyEvent) { @held_keys.swap_remove(event.code) }
+pub fn key_up(event: KeyEvent) { @held.keys.swap_remove(event.code) }
 
 // A key may still be down from before a card or a dialog came up, as Space is from a last roll, and
 // mustn't press its button or close it.
@@ -55,32 +56,42 @@ pub fn ignore_if_held_over(event: KeyEvent) {
 fn pixel_of(event: PointerEvent) -> Vector { Vector { x: event.x, y: event.y } }
 
 pub fn pointer_down(event: PointerEvent) {
-  if event.button == 0 { @on_stage.press(event.id, pixel_of(event)) }
+  if event.button == 0 { @held.on_stage.press(event.id, pixel_of(event)) }
 }
 
-pub fn pointer_move(event: PointerEvent) { @on_stage.move(event.id, pixel_of(event)) }
-pub fn pointer_up(event: PointerEvent) { @on_stage.lift(event.id) }
+pub fn pointer_move(event: PointerEvent) { @held.on_stage.move(event.id, pixel_of(event)) }
 
-pub fn press_curl_button(event: PointerEvent) { @on_curl_button.press(event.id, pixel_of(event)) }
-pub fn release_curl_button(event: PointerEvent) { @on_curl_button.lift(event.id) }
+pub fn pointer_up(event: PointerEvent) {
+  @held.on_stage.lift(event.id)
+  @held.on_curl_button.lift(event.id)
+}
+
+pub fn press_curl_button(event: PointerEvent) {
+  @held.on_curl_button.press(event.id, pixel_of(event))
+}
+
+// The mouse lets go by moving off. A pointerleave won't do, since a pause's dialog causes one too.
+pub fn slide_on_curl_button(event: PointerEvent) {
+  is_over = 0.0 <= event.x <= event.width and 0.0 <= event.y <= event.height
+  if not is_over and not event.touch and not event.pen { @held.on_curl_button.lift(event.id) }
+}
 
 pub fn let_go_of_curl() {
-  @held_keys.retain(code => move_for(code) != some(:curl))
-  @pressed_anew = Set<Text>()
-  @on_curl_button = Presses()
+  @held.keys.retain(code => move_for(code) != some(:curl))
+  @held.pressed_anew = Set<Text>()
+  @held.on_curl_button = Presses()
 }
 
-pub fn release_all() {
-  @held_keys = Set<Text>()
-  @on_stage = Presses()
-  @on_curl_button = Presses()
-}
+pub fn release_all() { @held = Held { pressed_anew: @held.pressed_anew } }
 
-fn is_held(move: Move) -> Bool { @held_keys.any(code => move_for(code) == some(move)) }
+fn is_held(move: Move) -> Bool { @held.keys.any(code => move_for(code) == some(move)) }
 
 pub fn controls(camera: Camera, head: Vector) -> Controls {
-  if is_held(:curl) or @on_curl_button.latest() is not none { return Controls { posture: :curled } }
-  if @on_stage.latest() is some(pixel) {
+  if is_held(:curl) or @held.on_curl_button.latest() is not none {
+    return Controls { posture: :curled }
+  }
+
+  if @held.on_stage.latest() is some(pixel) {
     target = camera.to_map(pixel)
     is_near = target.distance_to(head) < turning_circle
     return Controls {

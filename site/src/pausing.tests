@@ -2,7 +2,7 @@
 import test_tabs { BrowserTab, css, wait }
 import ./helpers {
   date, degrees, expect_straight_crawl_to_be_saved, figures, hatch, hatch_by_touch, is_curled,
-  is_paused, leaves, snow_here, tap_with, wait_for_winter,
+  is_paused, snow_here, tap_with, wait_for_winter,
 }
 
 with test_tabs
@@ -212,6 +212,17 @@ test "whatever is held, moved or let go during a pause, the summer is the same a
   for i, expected in plain { expect paused[i] == expected }
 }
 
+test "a finger that lifts during a pause presses nothing that has come up under it" {
+  tab = hatch_by_touch()
+  tab.press("p")
+  button = tab.bounding_box("Start over")
+  tab.press("escape")
+  tab.finger_down(css("#stage"), button.x + 15.0, button.y + 15.0)
+  tab.press("p")
+  tab.finger_up()
+  expect is_paused(tab) and tab.count(css("dialog")) == 1
+}
+
 test "a key that's let go while Start over is asking counts as let go, and another stays held" {
   tab = hatch()
   for key in ["up", "s"] { tab.key_down(key) }
@@ -219,6 +230,10 @@ test "a key that's let go while Start over is asking counts as let go, and anoth
   for button in ["Pause", "Start over"] { tab.click(button) }
   tab.key_up("s")
   for button in ["Cancel", "Resume"] { tab.click(button) }
-  wait(5s)
-  expect not is_curled(tab) and leaves(tab) > 0
+
+  // Once the roll has died away, only a crawl can change the snow.
+  wait(3s)
+  snow = snow_here(tab)
+  wait(3s)
+  expect not is_curled(tab) and snow_here(tab) != snow
 }

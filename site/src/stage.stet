@@ -18,6 +18,7 @@ const longest_frame_seconds = 0.25
 // A canvas with more pixels than this is slow to paint.
 const most_pixels = 3_000_000.0
 
+// A touch makes no click, which would press whatever a pause had put under the finger.
 pub view Stage() {
   <canvas
     id="stage"
@@ -26,8 +27,7 @@ pub view Stage() {
     on.mount={await animate(element)}
     on.pointerdown={input.pointer_down(event)}
     on.pointermove={input.pointer_move(event)}
-    on.pointerup={input.pointer_up(event)}
-    on.pointercancel={input.pointer_up(event)}
+    on.touchend.prevent={}
     on.contextmenu.prevent={}
   ></canvas>
 }
@@ -50,7 +50,10 @@ fn animate(canvas: HTMLCanvasElement) {
     if game.life.summer.has_taken_back and not had_taken_back { camera = wanted_camera(fit(pen)) }
     had_taken_back = game.life.summer.has_taken_back
     game.pass_time(seconds, input.controls(camera, game.drawn_place))
-    camera = camera.eased_toward(wanted_camera(fit(pen)), seconds)
+
+    // For the same reason, the camera doesn't catch up during a pause.
+    gliding_seconds = if game.phase == :paused { 0.0 } else { seconds }
+    camera = camera.eased_toward(wanted_camera(fit(pen)), gliding_seconds)
     draw(pen, camera, scenery, if is_calm { 0.0 } else { now / 1000.0 })
   }
 }

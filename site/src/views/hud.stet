@@ -122,9 +122,8 @@ view CurlButton() {
     tabindex="-1"
     aria-pressed={game.life.summer.caterpillar.posture == :curled}
     on.pointerdown={input.press_curl_button(event)}
-    on.pointerup={input.release_curl_button(event)}
-    on.pointercancel={input.release_curl_button(event)}
-    on.pointerleave={input.release_curl_button(event)}
+    on.pointermove={input.slide_on_curl_button(event)}
+    on.touchend.prevent={}
     on.contextmenu.prevent={}
   >
     <Icon name={icons.shell}/>
