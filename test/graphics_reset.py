@@ -19,12 +19,20 @@ let waiting = [], now = 0
 window.requestAnimationFrame = wake => waiting.push(wake)
 
 // Each frame is a quarter of a day.
-window.frames = async count => {
+window.pass = async count => {
   for (let i = 0; i < count; i++) {
     now += 250
     for (const wake of waiting.splice(0)) wake(now)
     await sleep(0)
   }
+}
+
+// A hidden stage is one pixel wide, so this is much quicker.
+window.skipUntil = async isThere => {
+  stage.style.display = "none"
+  while (!isThere()) await pass(1)
+  stage.style.display = ""
+  await pass(4)
 }
 
 window.choose = async selector => {
@@ -41,7 +49,7 @@ addEventListener("contextrestored", event => restorations += event.target.id == 
 
 // The page's words, and a small copy of each canvas. Reading one directly would take it off the GPU.
 window.look = async () => {
-  await frames(1)
+  await pass(1)
   await sleep(400)
   const pictures = [...document.querySelectorAll("canvas")].map(canvas => {
     const pen = new OffscreenCanvas(110, 80).getContext("2d", { willReadFrequently: true })
@@ -52,6 +60,42 @@ window.look = async () => {
 }
 """
 
+# Six summers that ended in a drift, so the seventh is short.
+SAVE = """
+const winter = { end: { place: { x: 2000, y: 1300 }, heading: 0 }, leaves: 0, trail: [] }
+localStorage.checkpoint = JSON.stringify({ seed: 7, seasons: Array(6).fill(winter) })
+"""
+
+# Each stop has the steps that come before a reset, and those that come after it.
+FIRST_SUMMER = {
+    "four days after a pause": (
+        "await choose('.title .primary'); await pass(4); await choose('.pause')",
+        "await choose('dialog .primary'); key('keydown'); await pass(16)"),
+    "after a second reset, during play": ("", "await pass(4)"),
+}
+
+LAST_SUMMER = {
+    "on the title": ("await pass(2)", ""),
+    "on a winter's card": ("await choose('.title .primary'); await pass(4)", ""),
+    "after waking": ("", "await choose('.winter button'); key('keydown'); await pass(8)"),
+    "in autumn": (
+        "await skipUntil(() => /August/.test(document.querySelector('.calendar').innerText))", ""),
+    "in the frost": ("await skipUntil(() => !document.querySelector('.hud'))", ""),
+    "in the flight": ("await pass(10); await choose('.winter button'); await pass(12)", ""),
+    "at the ending": ("await choose('.caption button'); await pass(4)", ""),
+}
+
+
+def play(browser, save, stops, has_resets):
+    browser.visit(SETUP + save)
+    browser.wait_until("document.querySelector('.title')")
+    for when, (before, after) in stops.items():
+        browser.evaluate(f"(async () => {{ {before} }})()")
+        if has_resets:
+            reset(browser)
+        browser.evaluate(f"(async () => {{ {after} }})()")
+        yield when, browser.evaluate("look()")
+
 
 def reset(browser):
     """Returns half a second after the browser can draw again."""
@@ -59,14 +103,6 @@ def reset(browser):
     browser.call("Browser.crashGpuProcess")
     browser.wait_until(f"restorations > {before}")
     browser.evaluate("sleep(500)")
-
-
-def summer(browser, at_risk):
-    browser.visit(SETUP)
-    browser.evaluate("choose('.title .primary').then(() => frames(4)).then(() => choose('.pause'))")
-    at_risk()
-    browser.evaluate("choose('dialog .primary').then(() => key('keydown')).then(() => frames(16))")
-    yield "four days after a pause", browser.evaluate("look()")
 
 
 def expect_same(when, seen, expected):
@@ -78,9 +114,9 @@ def expect_same(when, seen, expected):
 
 def main():
     with open_browser(seconds=300, flags=FLAGS) as browser:
-        for story in [summer]:
-            expected = dict(story(browser, at_risk=lambda: None))
-            for when, seen in story(browser, at_risk=lambda: reset(browser)):
+        for save, stops in [("", FIRST_SUMMER), (SAVE, LAST_SUMMER)]:
+            expected = dict(play(browser, save, stops, has_resets=False))
+            for when, seen in play(browser, save, stops, has_resets=True):
                 expect_same(when, seen, expected[when])
 
 
