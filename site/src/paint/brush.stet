@@ -98,12 +98,16 @@ pub fn glow(pen: Pen, center: Vector, radius: F64, color: Color, opacity: F64) {
   pen.fill_rect(center.x - radius, center.y - radius, 2.0 * radius, 2.0 * radius)
 }
 
-// A pen on a new canvas that isn't on the page.
-pub fn new_sheet(width: Int, height: Int) -> Pen {
+// A pen on a new canvas that isn't on the page. A browser wipes every canvas when it resets its
+// graphics, so what's to stay on this one has to come from `paint`, which then runs again.
+pub fn new_sheet(width: Int, height: Int, paint: later nonblocking fn(Pen)) -> Pen {
   canvas = document.create_element("canvas")
   canvas.width = width
   canvas.height = height
-  canvas.get_context("2d") else panic("a new canvas has a 2D context")
+  sheet = canvas.get_context("2d") else panic("a new canvas has a 2D context")
+  canvas.on_contextrestored(_ => paint(sheet))
+  paint(sheet)
+  sheet
 }
 
 pub fn put_pixels(sheet: Pen, width: Int, height: Int, color_at: fn(Int, Int) -> Color) {

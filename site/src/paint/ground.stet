@@ -35,15 +35,13 @@ const autumn_palette = Palette {
 pub fn Turf.new(land: Land) -> Turf {
   noise = perlin.Noise { grid_spacing: 170.0, octaves: 2 }
   mottling = Field(place => noise.sample(place.x, place.y))
-  Turf {
-    summer: paint_turf(land, mottling, summer_palette),
-    autumn: paint_turf(land, mottling, autumn_palette),
-    grain: paint_grain(),
-  }
+  summer = new_sheet(columns, rows, sheet => paint_turf(sheet, land, mottling, summer_palette))
+  autumn = new_sheet(columns, rows, sheet => paint_turf(sheet, land, mottling, autumn_palette))
+  grain = new_sheet(2 * grain_size, 2 * grain_size, paint_grain)
+  Turf { summer: summer.canvas, autumn: autumn.canvas, grain: grain.canvas }
 }
 
-fn paint_turf(land: Land, mottling: Field, palette: Palette) -> HTMLCanvasElement {
-  sheet = new_sheet(columns, rows)
+fn paint_turf(sheet: Pen, land: Land, mottling: Field, palette: Palette) {
   put_pixels(sheet, columns, rows, (x, y) => {
     (snow, mottle) = (land.snow.at_corner(x, y), mottling.at_corner(x, y))
     palette.gravel
@@ -52,13 +50,10 @@ fn paint_turf(land: Land, mottling: Field, palette: Palette) -> HTMLCanvasElemen
       .blend(palette.lichen, 0.28 * ease(-0.1, -0.7, mottle))
       .blend(palette.gravel, ease(9.0, 1.0, land.heights.at_corner(x, y)))
   })
-
-  sheet.canvas
 }
 
 // A tile of moss and grit, which repeats across the island.
-fn paint_grain() -> HTMLCanvasElement {
-  sheet = new_sheet(2 * grain_size, 2 * grain_size)
+fn paint_grain(sheet: Pen) {
   sheet.scale(2, 2)
   for i in 0..5200 {
     radius = 0.6 + 5.0 * scatter(3 * i).powi(7)
@@ -68,8 +63,6 @@ fn paint_grain() -> HTMLCanvasElement {
     color = if i % 5 < 2 { "rgb(255 244 205 / 0.17)" } else { "rgb(38 44 28 / 0.13)" }
     fill_circle(sheet, place, radius, color)
   }
-
-  sheet.canvas
 }
 
 // From 0 while the tundra is green, to 1 once it has turned.

@@ -7,14 +7,15 @@ import ../rules/life { Life }
 import ../rules/vector { ease }
 import ./brush { Pen, add_circle, add_path, fill, hex, new_sheet, put_pixels, stroke }
 
-pub fn paint_drifts(land: Land) -> HTMLCanvasElement {
-  sheet = new_sheet(columns, rows)
+pub fn new_drifts(land: Land) -> HTMLCanvasElement {
+  new_sheet(columns, rows, sheet => paint_drifts(sheet, land)).canvas
+}
+
+fn paint_drifts(sheet: Pen, land: Land) {
   put_pixels(sheet, columns, rows, (x, y) => {
     ground = hex(0x8a6a45).blend(hex(0xf2f7ff), (land.snow.at_corner(x, y) / 120.0).clamp(0.0, 1.0))
     hex(0x1d3a55).blend(ground, ease(-3.0, 3.0, land.heights.at_corner(x, y)))
   })
-
-  sheet.canvas
 }
 
 pub fn draw(pen: Pen, drifts: HTMLCanvasElement, life: Life) {

@@ -25,7 +25,8 @@ pub fn Scenery.new(tundra: Tundra) -> Scenery {
   Scenery {
     turf: Turf(tundra.land),
     flowers: flowers.sow(tundra),
-    light_sheet: new_sheet(light.sheet_size, light.sheet_size),
+    // The light is painted afresh for each frame.
+    light_sheet: new_sheet(light.sheet_size, light.sheet_size, _ => {}),
   }
 }
 

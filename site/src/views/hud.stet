@@ -101,7 +101,7 @@ view Forecast() {
 
 fn keep_map_drawn(canvas: HTMLCanvasElement) {
   pen = canvas.get_context("2d") else return
-  drifts = minimap.paint_drifts(game.life.tundra.land)
+  drifts = minimap.new_drifts(game.life.tundra.land)
   loop {
     minimap.draw(pen, drifts, game.life)
     await sleep(200ms)
