@@ -142,3 +142,35 @@ test "the ending shows its figures and buttons, and every column of its table" {
     expect_card_to_fit(tab, ".sheet", resize(tab, size), "h1, dd, .choices, th")
   }
 }
+
+// The longest figures and advice are showing, and so is "Take back".
+fn open_fullest_summer() -> BrowserTab {
+  tab = open_gorged(5)
+  tab.click("Continue from winter 5")
+  tab.click("Wake on June 23")
+  wait(36s)
+  hold(tab, "space", 250ms)
+  expect tab.has_text(css(".advice"), "Climb to bare, high ground.")
+  tab
+}
+
+fn expect_summer_to_fit(tab: BrowserTab, size: (Int, Int)) {
+  screen = resize(tab, size)
+  boxes = tab.bounding_boxes(css(".hud .panel, .mute"))
+  expect boxes.size == 9 and not tab.overflows_horizontally(css(".hud .panel"))
+  for i, box in boxes {
+    expect is_within(box, whole(screen)) and not boxes[..i].any(other => other.overlaps(box))
+  }
+
+  // No line is hidden or spills out of its panel, and the map keeps its shape.
+  lines = tab.bounding_boxes(css(".hud .panel :is(h2, p, canvas)"))
+  expect lines.size == 18 and lines.all(line => boxes.any(box => is_within(line, box)))
+  map = tab.bounding_box(css(".forecast canvas"))
+  expect map.height >= 60.0 and (map.width - 1.4 * map.height).abs() < 1.0
+}
+
+test "on a phone on its side, the map leaves the growth in view" {
+  set_time_limit(180s)
+  tab = open_fullest_summer()
+  for size in [(568, 280), (740, 280), (844, 290), (640, 300)] { expect_summer_to_fit(tab, size) }
+}
