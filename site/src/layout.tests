@@ -174,3 +174,15 @@ test "on a phone on its side, the map leaves the growth in view" {
   tab = open_fullest_summer()
   for size in [(568, 280), (740, 280), (844, 290), (640, 300)] { expect_summer_to_fit(tab, size) }
 }
+
+// These are on both sides of each size at which the styles change, with more where it's tightest.
+const widths: List<Int> = [568, 575, 576, 735, 736, 1920]
+const heights: List<Int> = [280, 288, 296, 304, 312, 320, 400, 479, 480, 543, 544, 569, 576, 1080]
+
+test "from 568 by 280 upward, all of a summer is on the screen, and nothing covers anything" {
+  set_time_limit(300s)
+  tab = open_fullest_summer()
+  for width in widths {
+    for height in heights { expect_summer_to_fit(tab, (width, height)) }
+  }
+}
