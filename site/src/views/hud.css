@@ -122,7 +122,9 @@ section.panel, .meals { padding: 0.7rem 0.9rem }
   h2 { font-size: 0.62rem; line-height: 1.3; letter-spacing: 0.06em }
   .figure { font-size: 1.1rem; line-height: 1.15 }
   .forecast .figure { font-size: 1rem }
-  .forecast canvas { margin-bottom: 0.25rem }
+
+  /* The rest of its column is 13.75rem tall, and the map shrinks to the height that's left. */
+  .forecast canvas { max-width: calc((100dvh - 13.75rem) * 364 / 260); margin: 0.2rem auto 0.25rem }
   .detail { font-size: 0.72rem; line-height: 1.25 }
   .bar { margin: 0.2rem 0 }
   .advice p { padding: 0.3rem 0.5rem; font-size: 0.8rem; line-height: 1.2 }
@@ -156,7 +158,7 @@ section.panel, .meals { padding: 0.7rem 0.9rem }
     grid-template-rows: var(--tool-size) auto auto 1fr min-content;
   }
 
-  .forecast canvas { width: 6.2rem; margin-inline: auto }
+  .forecast canvas { width: 6.2rem }
   .take-back { padding-inline: 0.55rem; font-size: 0.85rem }
   .take-back > :global(svg) { display: none }
 }
