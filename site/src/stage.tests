@@ -1,6 +1,6 @@
 // What the canvas shows, and the gestures that are made on it.
 import test_tabs { BrowserTab, TestColor, css, open_blank_tab, role, wait }
-import ./helpers { color_near_middle, hatch, hold, leaves, open_saved, snow_here }
+import ./helpers { color_near_middle, color_on_map, hatch, hold, leaves, open_saved, snow_here }
 import ./rules/caterpillar { Controls }
 import ./rules/life { Life, Season }
 import ./rules/tundra { Spot, Tundra }
@@ -107,6 +107,28 @@ test "a finger goes on leading it after another has brushed the screen" {
   tab.finger_up(finger: 2)
   wait(3s)
   expect leaves(tab) > 0
+}
+
+// Whether the map's mark is on ground well to the west of where it hatched.
+fn is_marked_west(tab: BrowserTab) -> Bool {
+  mark = TestColor { r: 255, g: 106, b: 31, a: 255 }
+  [100.0, 180.0, 260.0, 340.0].any(
+    x => color_on_map(tab, Tundra(7).hatching.place - Vector { x }) == mark
+  )
+}
+
+test "the later of two spreading fingers leads it, and neither lets go" {
+  tab = hatch()
+  wait(2s)
+  tab.finger_down(css("#stage"), 180.0, 220.0)
+  tab.finger_down(css("#stage"), 260.0, 220.0, finger: 2)
+  tab.finger_move(css("#stage"), 40.0, 220.0)
+  tab.finger_move(css("#stage"), 400.0, 220.0, finger: 2)
+  wait(3s)
+  expect leaves(tab) > 0 and not is_marked_west(tab)
+  tab.finger_up(finger: 2)
+  wait(8s)
+  expect is_marked_west(tab)
 }
 
 test "it stays curled until the last finger leaves the curl button" {
