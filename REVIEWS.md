@@ -1,5 +1,8 @@
 # Reviews
 
+The five bugs below have since been mended. The owner has answered the seven questions with no
+change to the game, and README.md gives its limits.
+
 ## January 9, 2027, a second look, at 0469023
 
 The code is the same as in the review below, whose findings still stand. I played the built page in
