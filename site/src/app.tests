@@ -1,7 +1,7 @@
-import test_tabs { BrowserTab, TestColor, css, role, wait }
+import test_tabs { TestColor, css, role, wait }
 import ./helpers {
-  color_near_middle, color_on_map, degrees, figures, hatch, hold, leaves, open_game, panel,
-  snow_here, stage, wait_for_winter,
+  color_near_middle, color_on_map, degrees, figures, hatch, hatching_place, hold, leaves, open_game,
+  open_saved_text, panel, snow_here, stage, wait_for_winter,
 }
 import ./rules/caterpillar { Controls }
 import ./rules/life { Life }
@@ -102,7 +102,7 @@ test "the curl button curls it only while it's held" {
 test "the map marks where the caterpillar is" {
   tab = hatch()
   wait(500ms)
-  expect color_on_map(tab, Tundra(7).hatching.place) == TestColor { r: 255, g: 106, b: 31, a: 255 }
+  expect color_on_map(tab, hatching_place()) == TestColor { r: 255, g: 106, b: 31, a: 255 }
 }
 
 test "the map shows the way that it came, and just the leaves that are left" {
@@ -166,9 +166,7 @@ test "everything fits a phone, either way up" {
 }
 
 test "on an island whose likeliest place is in the water, it hatches on dry land, near a leaf" {
-  tab = open_game()
-  tab.store(:local, "checkpoint", `{"seed": 1979, "seasons": []}`)
-  tab.reload()
+  tab = open_saved_text(`{"seed": 1979, "seasons": []}`)
   tab.click("Hatch")
   island = Tundra(1979)
   expect island.land.is_dry(island.hatching.place)

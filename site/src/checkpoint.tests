@@ -1,19 +1,14 @@
 // What's saved at a frost, and what a reload makes of it.
 import test_tabs { BrowserTab, TestColor, becomes_true, css, wait }
-import ./helpers {
-  color_near_middle, figures, hatch, open_game, open_in, open_saved, panel, summers_in_place,
-  wait_for_winter,
-}
 import ./game { Phase }
-import ./rules/calendar { date }
+import ./helpers {
+  color_near_middle, figures, hatch, open_game, open_in, open_saved, panel, store_save, stored_save,
+  stored_text, summers_in_place, wait_for_winter,
+}
+import ./rules/calendar
 import ./rules/caterpillar { Controls }
 
 with test_tabs
-
-fn stored(tab: BrowserTab) -> Checkpoint {
-  text = tab.stored(:local, "checkpoint") else panic("it has been saved")
-  json.decode<Checkpoint>(text) catch _ { panic("it can be read") }
-}
 
 fn hatch_on_new_island() -> BrowserTab {
   tab = open_saved(summers_in_place(7))
@@ -40,7 +35,7 @@ test "a frost on a new island saves that island and the trail, and a reload wake
   set_time_limit(180s)
   tab = hatch_on_new_island()
   tab.key_down("up")
-  seed = stored(tab).seed
+  seed = stored_save(tab).seed
   expect seed != first_seed
 
   // It reloads as the frost takes hold, before the winter's card is up.
@@ -49,9 +44,9 @@ test "a frost on a new island saves that island and the trail, and a reload wake
   tab.reload()
   expected = after_one_summer(seed, Controls { posture: :crawling })
   expect expected.seasons[0].leaves > 0 and expected.seasons[0].trail.size > 20
-  expect stored(tab) == Checkpoint { seed, seasons: expected.seasons }
+  expect stored_save(tab) == Checkpoint { seed, seasons: expected.seasons }
   tab.click("Continue from winter 1")
-  thaw = date(expected.summer.thaw)
+  thaw = calendar.date(expected.summer.thaw)
   expect figures(tab)
     == ["{expected.total_leaves()}", "{expected.total_growth()}", "{expected.snow_here()} cm", thaw]
   tab.click("Wake on {thaw}")
@@ -73,23 +68,22 @@ test "a reload finds the snow of the island that was saved, and not the first is
   seasons = summers_in_place(1)
   snow = Tundra(2).land.snow_depth(seasons[0].end.place)
   expect (snow - 55).abs() >= 4
-  tab = open_game()
-  tab.store(:local, "checkpoint", json.encode(Checkpoint { seed: 2, seasons }))
-  tab.reload()
+  tab = open_saved(seasons, seed: 2)
   tab.click("Continue from winter 1")
-  expect figures(tab) == ["31", "62", "{snow} cm", date((snow + 3) / 4)]
+  expect figures(tab) == ["31", "62", "{snow} cm", calendar.date((snow + 3) / 4)]
 }
 
 test "with two tabs, a life that one of them hatches goes on in the other, and is saved whole" {
   set_time_limit(180s)
   first = hatch()
   second = hatch_on_new_island()
-  seed = stored(first).seed
+  seed = stored_save(first).seed
   expect seed != first_seed
   second.close()
   first.click("Hatch")
   wait_for_winter(first)
-  expect stored(first) == Checkpoint { seed, seasons: after_one_summer(seed, Controls {}).seasons }
+  expect stored_save(first)
+    == Checkpoint { seed, seasons: after_one_summer(seed, Controls {}).seasons }
 }
 
 test "a life goes on when there's no room to save it" {
@@ -97,7 +91,7 @@ test "a life goes on when there's no room to save it" {
   tab = hatch()
   tab.set_storage_full(true)
   wait_for_winter(tab)
-  expect tab.stored(:local, "checkpoint") is none
+  expect stored_text(tab) is none
   tab.hide()
   tab.show()
   tab.click("Wake on June 15")
@@ -114,7 +108,7 @@ test "a tab that was left open doesn't wipe out the winters that another has sav
   forgotten.press("enter")
   forgotten.press("enter")
   wait_for_winter(forgotten)
-  seasons = stored(forgotten).seasons
+  seasons = stored_save(forgotten).seasons
   expect seasons.size == 6 and seasons.starts_with(summers_in_place(5))
 }
 
@@ -122,21 +116,21 @@ test "whatever a tab is doing, it takes up the life that another tab saves" {
   set_time_limit(180s)
   tab = open_in(each(Phase.all))
   newer = Checkpoint { seed: 2, seasons: summers_in_place(3) }
-  tab.store(:local, "checkpoint", json.encode(newer))
+  store_save(tab, newer)
   wait(4s)
   tab.click("Continue from winter 3")
   snow = Tundra(2).land.snow_depth(newer.seasons[2].end.place)
-  expect figures(tab) == ["31", "62", "{snow} cm", date((snow + 3) / 4)]
+  expect figures(tab) == ["31", "62", "{snow} cm", calendar.date((snow + 3) / 4)]
   tab.click(css(".winter button"))
   expect tab.is_visible("Summer 4 of 7") and panel(tab, "Leaves") == ["0", "93 in all"]
-  expect stored(tab) == newer
+  expect stored_save(tab) == newer
 }
 
 test "a tab that slept through another's save takes it up on waking" {
   tab = open_in(:playing)
   tab.hide()
   newer = Checkpoint { seasons: summers_in_place(3) }
-  tab.store(:local, "checkpoint", json.encode(newer), is_heard: false)
+  store_save(tab, newer, is_heard: false)
   tab.show()
   expect tab.is_visible("Continue from winter 3")
 }
@@ -145,7 +139,7 @@ test "a question about starting over goes when the life that it was about does" 
   tab = open_in(:paused)
   tab.click("Start over")
   expect tab.is_visible("Hatch again")
-  tab.store(:local, "checkpoint", json.encode(Checkpoint { seasons: summers_in_place(3) }))
+  store_save(tab, Checkpoint { seasons: summers_in_place(3) })
   wait(1s)
   expect tab.is_visible("Continue from winter 3") and not tab.is_visible("Hatch again")
 }
@@ -155,7 +149,7 @@ test "a life goes on when its save is erased or spoiled, and the next frost save
   tab = open_in(:playing)
   tab.store(:local, "checkpoint", each(none, some("spoiled")))
   wait_for_winter(tab)
-  expect tab.is_visible("Winter 2 of 7") and stored(tab).seasons.size == 2
+  expect tab.is_visible("Winter 2 of 7") and stored_save(tab).seasons.size == 2
 }
 
 test "an unsaved life is saved once there's room, unless that would wipe out another tab's" {
@@ -169,24 +163,22 @@ test "an unsaved life is saved once there's room, unless that would wipe out ano
   tab.hide()
   tab.show()
   tab.click("Resume")
-  expect stored(tab).seasons.size == 1 and tab.is_visible("Summer 1 of 7")
+  expect stored_save(tab).seasons.size == 1 and tab.is_visible("Summer 1 of 7")
   tab.set_storage_full(false)
   has_other_saved = each(false, true)
   newer = Checkpoint { seasons: summers_in_place(3) }
-  if has_other_saved { tab.store(:local, "checkpoint", json.encode(newer)) }
+  if has_other_saved { store_save(tab, newer) }
   wait_for_winter(tab)
   own = Checkpoint { seasons: after_one_summer(7, Controls {}).seasons }
-  expect stored(tab) == if has_other_saved { newer } else { own }
+  expect stored_save(tab) == if has_other_saved { newer } else { own }
 }
 
 test "hatching again keeps the island, when that isn't the first one" {
-  tab = open_game()
-  tab.store(:local, "checkpoint", json.encode(Checkpoint { seed: 2, seasons: summers_in_place(7) }))
-  tab.reload()
+  tab = open_saved(summers_in_place(7), seed: 2)
   from_title: List<Text> = ["Start over", "Hatch again"]
   from_ending: List<Text> = ["Continue from winter 7", "Take wing", "Skip", "Same island"]
   for button in each(from_title, from_ending) { tab.click(button) }
-  expect stored(tab) == Checkpoint { seed: 2 }
+  expect stored_save(tab) == Checkpoint { seed: 2 }
   expect panel(tab, "Forecast")[1] == "{Life(Tundra(2)).snow_here()} cm of snow"
 }
 
@@ -202,7 +194,7 @@ test "after every frost of a whole life, a reload gives back each summer that's 
     controls = Controls { posture: if winter % 2 == 1 { :crawling } else { :resting } }
     while not model.summer.is_over() { _ = model.advance(controls) }
     model.overwinter()
-    expect stored(tab).seasons.size == winter and stored(tab).seasons == model.seasons
+    expect stored_save(tab).seasons.size == winter and stored_save(tab).seasons == model.seasons
     tab.reload()
     tab.click("Continue from winter {winter}")
     tab.click(css(".winter button"))

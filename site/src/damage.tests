@@ -1,44 +1,32 @@
 // Saves that have been damaged, or edited by hand.
 import json
-import test_tabs { BrowserTab, css, wait }
+import test_tabs { css, wait }
 import ./checkpoint { Checkpoint, read_checkpoint }
-import ./helpers { figures, hold, open_game, open_in, open_saved, panel, snow_here }
-import ./rules/caterpillar { Controls, Steering }
+import ./helpers {
+  figures, hold, hollow, open_game, open_in, open_saved, panel, saved_summer, snow_here, store_save,
+}
+import ./rules/caterpillar { Controls }
 import ./rules/life { Life, Season }
-import ./rules/tundra { Spot, Tundra }
+import ./rules/tundra { Tundra }
 import ./rules/vector { Vector }
 
-const inland = Vector { x: 2000.0, y: 1300.0 }
 const open_sea = Vector { x: 10.0, y: 10.0 }
-
-fn winter(
-  place: Vector = inland,
-  heading: F64 = 0.0,
-  leaves: Size = 3,
-  trail: [Vector] = [],
-) -> Season {
-  Season { end: Spot { place, heading }, leaves, trail }
-}
 
 fn each_impossible_winter() -> Season {
   each(
-    winter(place: open_sea),
-    winter(trail: [Vector { x: 1e308 }]),
-    winter(leaves: 377),
-    Season { ..winter(leaves: 10), counted_growth: 51 },
-    Season { ..winter(), eaten: [0, 376, 1] },
+    saved_summer(place: open_sea),
+    saved_summer(trail: [Vector { x: 1e308 }]),
+    saved_summer(leaves: 377),
+    saved_summer(leaves: 10, growth: 51),
+    saved_summer(eaten: [0, 376, 1]),
   )
-}
-
-fn store_winter(tab: BrowserTab, season: Season) {
-  tab.store(:local, "checkpoint", json.encode(Checkpoint { seasons: [season] }))
 }
 
 test "a save that play couldn't have made gives a new life, and the best total stays"
     with test_tabs {
   tab = open_game()
   tab.store(:local, "most growth", "900")
-  store_winter(tab, each_impossible_winter())
+  store_save(tab, Checkpoint { seasons: [each_impossible_winter()] })
   tab.reload()
   expect tab.is_visible("Hatch") and not tab.is_visible("Continue from winter 1")
   tab.click("Hatch")
@@ -47,7 +35,7 @@ test "a save that play couldn't have made gives a new life, and the best total s
 }
 
 test "a summer that ate every leaf on the island loads" with test_tabs {
-  tab = open_saved([winter(leaves: 376)])
+  tab = open_saved([saved_summer(leaves: 376)])
   tab.click("Continue from winter 1")
   expect figures(tab) == ["376", "752", "86 cm", "June 23"]
 }
@@ -66,15 +54,15 @@ fn snow_ahead_of(season: Season) -> Int {
 
 test "a heading that's too large to draw wakes it facing east" with test_tabs {
   set_time_limit(120s)
-  to_the_east = snow_ahead_of(winter(heading: 0.0))
-  expect to_the_east != 86 and snow_ahead_of(winter(heading: 3.0)) != to_the_east
-  expect snow_ahead_of(winter(heading: 1e308, leaves: 376)) == to_the_east
+  to_the_east = snow_ahead_of(saved_summer(heading: 0.0))
+  expect to_the_east != 86 and snow_ahead_of(saved_summer(heading: 3.0)) != to_the_east
+  expect snow_ahead_of(saved_summer(heading: 1e308, leaves: 376)) == to_the_east
 }
 
 test "a save that play couldn't have made is ignored when another tab writes it" with test_tabs {
   set_time_limit(120s)
   tab = open_in(:playing)
-  store_winter(tab, each_impossible_winter())
+  store_save(tab, Checkpoint { seasons: [each_impossible_winter()] })
   wait(1s)
   tab.hide()
   tab.show()
@@ -85,11 +73,11 @@ test "a save that play couldn't have made is ignored when another tab writes it"
 // Each of these has the number in a different place.
 fn winters_with(number: F64) -> List<Season> {
   [
-    winter(heading: number),
-    winter(place: Vector { ..inland, x: number }),
-    winter(place: Vector { ..inland, y: number }),
-    winter(trail: [inland, Vector { ..inland, x: number }]),
-    winter(trail: [Vector { ..inland, y: number }, inland]),
+    saved_summer(heading: number),
+    saved_summer(place: Vector { ..hollow, x: number }),
+    saved_summer(place: Vector { ..hollow, y: number }),
+    saved_summer(trail: [hollow, Vector { ..hollow, x: number }]),
+    saved_summer(trail: [Vector { ..hollow, y: number }, hollow]),
   ]
 }
 
@@ -99,10 +87,7 @@ test "no number in a save stops the picture, on any screen" with test_tabs {
   tab = open_game()
   for season in winters_with(each(F64.nan(), F64.infinity(), -1e308, 1e16, 1e6, 0.0)) {
     for count in [1, 7] {
-      tab.store(:local, "checkpoint", json.encode(Checkpoint {
-        seasons: List.filled(count, season),
-      }))
-
+      store_save(tab, Checkpoint { seasons: List.filled(count, season) })
       tab.reload()
       while tab.count(css(".hud, .choices")) == 0 {
         wait(750ms)

@@ -1,15 +1,12 @@
 // Keeping time, pausing, saving and starting over.
 import test_tabs { BrowserTab, css, role, wait }
 import ./helpers {
-  figures, hatch, hold, is_paused, leaves, open_game, open_saved, panel, snow_here,
+  figures, hatch, hatching_place, hold, is_paused, leaves, open_saved, open_saved_text, panel,
+  saved_summer, snow_here, stored_text, summers_in_place,
 }
 import ./rules/life { Season }
-import ./rules/tundra { Spot }
 
 with test_tabs
-
-// This is where the first caterpillar hatches, under 55 cm of snow.
-fn first_summer() -> Season { Season { end: Tundra(7).hatching, leaves: 31, trail: [] } }
 
 // The snow that it has reached after crawling for this many ticks, worked out without the page.
 fn snow_after(winter: Season, ticks: Int) -> Int {
@@ -22,7 +19,7 @@ test "the calendar and the crawl keep their speed at any screen's frame rate" {
   set_time_limit(240s)
 
   // It wakes facing a drift to the south, so the snow shows how far it has crawled.
-  winter = Season { ..first_summer(), end: Spot { place: first_summer().end.place, heading: 1.6 } }
+  winter = saved_summer(place: hatching_place(), heading: 1.6, leaves: 31)
   (least, most) = (snow_after(winter, 118), snow_after(winter, 122))
   expect snow_after(winter, 112) < least and most < snow_after(winter, 128)
   tab = open_saved([winter])
@@ -81,7 +78,7 @@ test "a key that's let go during a pause doesn't stick, and the keys work afterw
 }
 
 test "a reload in the middle of a summer goes back to the checkpoint" {
-  tab = open_saved([first_summer()])
+  tab = open_saved(summers_in_place(1))
   tab.click("Continue from winter 1")
   expect figures(tab) == ["31", "62", "55 cm", "June 15"]
   expect tab.is_visible("Your next summer will last 56 days, of a possible 70.")
@@ -96,7 +93,7 @@ test "a reload in the middle of a summer goes back to the checkpoint" {
 }
 
 test "starting over asks first" {
-  tab = open_saved([first_summer()])
+  tab = open_saved(summers_in_place(1))
   tab.click("Start over")
   tab.click("Cancel")
   tab.reload()
@@ -109,15 +106,15 @@ test "starting over asks first" {
 }
 
 test "starting over from a pause asks first too" {
-  tab = open_saved([first_summer()])
-  saved = tab.stored(:local, "checkpoint")
+  tab = open_saved(summers_in_place(1))
+  saved = stored_text(tab)
   tab.click("Continue from winter 1")
   tab.click("Wake on June 15")
   hold(tab, "up", 3s)
   tab.click("Pause")
   tab.click("Start over")
   tab.click("Cancel")
-  expect tab.is_visible("Summer 2 of 7") and tab.stored(:local, "checkpoint") == saved
+  expect tab.is_visible("Summer 2 of 7") and stored_text(tab) == saved
   tab.click("Start over")
   tab.click("Hatch again")
   wait(1500ms)
@@ -125,9 +122,7 @@ test "starting over from a pause asks first too" {
 }
 
 test "a checkpoint that can't be read gives a new life" {
-  tab = open_game()
-  tab.store(:local, "checkpoint", `{"seed": -1, "seasons": 3}`)
-  tab.reload()
+  tab = open_saved_text(`{"seed": -1, "seasons": 3}`)
   tab.click("Hatch")
   expect panel(tab, "Calendar")[0] == "June 15"
 }
@@ -144,7 +139,7 @@ test "muting is remembered" {
 }
 
 test "Space that's still held from a roll doesn't skip the winter, but a fresh press does" {
-  tab = open_saved([first_summer()])
+  tab = open_saved(summers_in_place(1))
   tab.key_down("space")
   tab.click("Continue from winter 1")
   tab.key_repeat("space")
@@ -205,11 +200,11 @@ test "a key that's held counts as one press, even if the game is paused or resum
 }
 
 test "a Space that's still held doesn't agree to start over" {
-  tab = open_saved([first_summer()])
-  saved = tab.stored(:local, "checkpoint")
+  tab = open_saved(summers_in_place(1))
+  saved = stored_text(tab)
   tab.key_down("space")
   tab.click("Start over")
   tab.key_repeat("space")
   tab.key_up("space")
-  expect tab.is_visible("Continue from winter 1") and tab.stored(:local, "checkpoint") == saved
+  expect tab.is_visible("Continue from winter 1") and stored_text(tab) == saved
 }

@@ -1,9 +1,11 @@
 // Growth, bitter leaves and moults, as the panels and cards show them.
-import test_tabs { BrowserTab, becomes_true, css, wait }
-import ./checkpoint
-import ./helpers { figures, hatch, open_game, open_saved, panel, summers_in_place, wait_for_winter }
+import test_tabs { BrowserTab, becomes_true, css }
+import ./helpers {
+  figures, hatch, hatching_place, open_saved, open_saved_text, panel, saved_summer, stored_save,
+  summers_in_place, wait_for_winter,
+}
 import ./rules/caterpillar { Controls }
-import ./rules/life { Life, Season }
+import ./rules/life { Life }
 import ./rules/tundra { Tundra }
 
 with test_tabs
@@ -40,12 +42,11 @@ test "a straight crawl through the first summer gives 26 growth from 7 leaves" {
   expect panel(tab, "Forecast") == ["Thaw June 1", "0 cm of snow", "30 days of June"]
 }
 
-fn summer_of(growth: Size) -> Season {
-  Season { end: Tundra(7).hatching, leaves: (growth + 4) / 5, trail: [], counted_growth: growth }
-}
-
 fn expect_news(growths: [Size], news: [Text]) {
-  tab = open_saved(growths.map(summer_of))
+  tab = open_saved(growths.map(growth => {
+    saved_summer(place: hatching_place(), leaves: (growth + 4) / 5, growth: growth)
+  }))
+
   tab.click("Continue from winter {growths.size}")
   expect moult_news(tab) == news and figures(tab)[1] == growths[growths.size - 1].with_commas()
   tab.close()
@@ -75,25 +76,15 @@ test "the forecast gives the days of June in every summer but the seventh" {
   expect panel(tab, "Forecast")[2..] == june
 }
 
-fn stored_life(tab: BrowserTab) -> Life {
-  text = tab.stored(:local, "checkpoint") else panic("it has been saved")
-  save = checkpoint.read_checkpoint(text) else panic("it can be read")
-  Life(Tundra(save.seed), seasons: save.seasons)
-}
-
 test "a life that was saved before there was growth goes on, with 2 for each leaf" {
   set_time_limit(180s)
-  tab = open_game()
-  tab.store(
-    :local,
-    "checkpoint",
-    `{"seed":7,"seasons":[{"end":{"place":{"x":2000,"y":1300},"heading":0},"leaves":376,"trail":[]}]}`,
+  tab = open_saved_text(
+    `{"seed":7,"seasons":[{"end":{"place":{"x":2000,"y":1300},"heading":0},"leaves":376,"trail":[]}]}`
   )
-  tab.reload()
   tab.click("Continue from winter 1")
   expect figures(tab) == ["376", "752", "86 cm", "June 23"]
   expect moult_news(tab) == ["3 new moults! Your bite's reach is now 34."]
-  var model = stored_life(tab)
+  var model = Life(Tundra(7), seasons: stored_save(tab).seasons)
   expect model.summer.bitter.is_empty()
   while not model.summer.is_over() { _ = model.advance(Controls { posture: :crawling }) }
   tab.click("Wake on June 23")
@@ -105,7 +96,8 @@ test "a life that was saved before there was growth goes on, with 2 for each lea
   tab.reload()
   tab.click("Continue from winter 2")
   expect tab.texts(css(".winter")) == card
-  reloaded = stored_life(tab)
+  save = stored_save(tab)
+  reloaded = Life(Tundra(save.seed), seasons: save.seasons)
   expect reloaded.seasons.map(season => season.growth()) == [752, Int(model.summer.growth)]
   expect reloaded.summer.bitter == model.summer.eaten and not model.summer.eaten.is_empty()
 }

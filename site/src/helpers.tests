@@ -1,11 +1,11 @@
 // Steps and readings that the page tests share.
 import json
 import test_tabs { BrowserTab, TestColor, becomes_true, css, open_blank_tab, role, wait }
-import ./checkpoint { Checkpoint }
+import ./checkpoint { Checkpoint, read_checkpoint }
 import ./game { Phase }
 import ./rules/caterpillar { Controls }
 import ./rules/life { Life, Season, Seasons }
-import ./rules/tundra { Tundra }
+import ./rules/tundra { Spot, Tundra }
 import ./rules/vector { Vector }
 
 pub const stage = "The tundra"
@@ -84,23 +84,59 @@ pub fn wait_for_winter(tab: BrowserTab) {
 pub fn expect_straight_crawl_to_be_saved(tab: BrowserTab) {
   var model = Life(Tundra(7))
   while not model.summer.is_over() { _ = model.advance(Controls { posture: :crawling }) }
-  saved = checkpoint.read_checkpoint(tab.stored(:local, "checkpoint") else panic("it was saved"))
-    else panic("it can be read")
+  saved = stored_save(tab)
   trail = model.summer.trail()
   expect saved.seasons[0].trail.size == trail.size
   for i, point in saved.seasons[0].trail { expect point.distance_to(trail[i]) < 1e-6 }
 }
 
-// Opens the page as someone who has lived these summers on the first island.
-pub fn open_saved(seasons: Seasons) -> BrowserTab {
-  tab = open_game()
-  tab.store(:local, "checkpoint", json.encode(Checkpoint { seasons }))
-  tab.reload()
-  tab
+// The snow is 55 cm deep here, and thaws on June 15.
+pub fn hatching_place() -> Vector { Tundra(7).hatching.place }
+
+// This is on the first island too. Its 86 cm of snow thaw on June 23.
+pub const hollow = Vector { x: 2000.0, y: 1300.0 }
+
+// A summer as a save holds it. With no `growth`, it's one from before leaves gave any.
+pub fn saved_summer(
+  place: Vector = hollow,
+  heading: F64 = 0.0,
+  leaves: Size = 3,
+  growth: Size? = none,
+  eaten: [Int] = [],
+  trail: [Vector] = [],
+) -> Season {
+  Season { end: Spot { place, heading }, leaves, trail, counted_growth: growth, eaten }
 }
 
 pub fn summers_in_place(count: Int) -> Seasons {
-  List.filled(count, Season { end: Tundra(7).hatching, leaves: 31, trail: [] })
+  List.filled(count, saved_summer(place: hatching_place(), leaves: 31))
+}
+
+// The page hears of this as it would of another tab's save.
+pub fn store_save(tab: BrowserTab, save: Checkpoint, is_heard: Bool = true) {
+  tab.store(:local, "checkpoint", json.encode(save), is_heard: is_heard)
+}
+
+pub fn stored_text(tab: BrowserTab) -> Text? { tab.stored(:local, "checkpoint") }
+
+// What the page has saved, which must load just as it was written.
+pub fn stored_save(tab: BrowserTab) -> Checkpoint {
+  text = stored_text(tab) else panic("it has been saved")
+  save = read_checkpoint(text) else panic("it can be read")
+  expect json.try_decode<Checkpoint>(text) == save
+  save
+}
+
+// Opens the page as someone who has lived these summers.
+pub fn open_saved(seasons: Seasons, seed: u32 = 7) -> BrowserTab {
+  open_saved_text(json.encode(Checkpoint { seed, seasons }))
+}
+
+pub fn open_saved_text(text: Str) -> BrowserTab {
+  tab = open_game()
+  tab.store(:local, "checkpoint", text)
+  tab.reload()
+  tab
 }
 
 pub fn open_in(phase: Phase) -> BrowserTab {

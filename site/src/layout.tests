@@ -1,9 +1,7 @@
 // That everything fits a phone, and leaves the caterpillar in view.
 import test_tabs { BoundingBox, BrowserTab, css, wait }
-import ./helpers { hold, open_saved }
+import ./helpers { hold, open_saved, saved_summer }
 import ./paint/camera { usual_zoom }
-import ./rules/life { Season }
-import ./rules/tundra { Spot }
 import ./rules/vector { Vector }
 
 with test_tabs
@@ -20,8 +18,7 @@ const widest_ball = 48.0
 
 // Each summer ate the whole island in June, which makes the longest figures. It froze in a drift.
 fn open_gorged(winters: Int) -> BrowserTab {
-  end = Spot { place: Vector { x: 2000.0, y: 1300.0 }, heading: 0.0 }
-  open_saved(List.filled(winters, Season { end, leaves: 376, trail: [], counted_growth: 1880 }))
+  open_saved(List.filled(winters, saved_summer(leaves: 376, growth: 1880)))
 }
 
 fn resize(tab: BrowserTab, size: (Int, Int)) -> Vector {

@@ -2,7 +2,7 @@
 import test_tabs { BrowserTab, css, wait }
 import ./helpers {
   date, degrees, expect_straight_crawl_to_be_saved, figures, hatch, hatch_by_touch, is_curled,
-  is_paused, snow_here, tap_with, wait_for_winter,
+  is_paused, snow_here, stored_text, tap_with, wait_for_winter,
 }
 
 with test_tabs
@@ -200,7 +200,7 @@ fn play_every_hold(has_pauses: Bool) -> List<Text> {
   }
 
   wait_for_winter(tab)
-  seen.push(tab.stored(:local, "checkpoint") else panic("it was saved"))
+  seen.push(stored_text(tab) else panic("it was saved"))
   tab.store(:local, "checkpoint", none)
   tab.close()
   seen

@@ -1,9 +1,12 @@
 // What the canvas shows, and the gestures that are made on it.
 import test_tabs { BrowserTab, TestColor, css, open_blank_tab, role, wait }
-import ./helpers { color_near_middle, color_on_map, hatch, hold, leaves, open_saved, snow_here }
+import ./helpers {
+  color_near_middle, color_on_map, hatch, hatching_place, hold, leaves, open_saved, saved_summer,
+  snow_here,
+}
 import ./rules/caterpillar { Controls }
-import ./rules/life { Life, Season }
-import ./rules/tundra { Spot, Tundra }
+import ./rules/life { Life }
+import ./rules/tundra { Tundra }
 
 with test_tabs
 
@@ -14,13 +17,6 @@ fn color_at_offset(tab: BrowserTab, offset: Vector) -> TestColor {
   color_near_middle(tab, 0.7 * offset.x, 0.7 * offset.y)
 }
 
-fn wake_at(place: Vector) -> BrowserTab {
-  tab = open_saved([Season { end: Spot { place, heading: 0.0 }, leaves: 0, trail: [] }])
-  tab.click("Continue from winter 1")
-  tab.click(css(".winter button"))
-  tab
-}
-
 test "the leaves that are drawn are the ones that haven't been counted" {
   tundra = Tundra(7)
   willow = tundra.willows.first_where(it => tundra.land.snow_depth(it.root) == 0)
@@ -29,7 +25,9 @@ test "the leaves that are drawn are the ones that haven't been counted" {
   // It wakes just west of the westernmost leaf, with its tail lying away from the rest.
   first = willow.leaves.min_by(leaf => leaf.place.x.to_int_clamped()) else panic("it has leaves")
   place = first.place - Vector { x: 20.0 }
-  tab = wake_at(place)
+  tab = open_saved([saved_summer(place: place, leaves: 0)])
+  tab.click("Continue from winter 1")
+  tab.click(css(".winter button"))
   wait(5s)
   in_reach = willow.leaves.count(leaf => leaf.place.distance_to(place) < 25.0)
   expect leaves(tab) == in_reach and in_reach >= 1
@@ -112,9 +110,7 @@ test "a finger goes on leading it after another has brushed the screen" {
 // Whether the map's mark is on ground well to the west of where it hatched.
 fn is_marked_west(tab: BrowserTab) -> Bool {
   mark = TestColor { r: 255, g: 106, b: 31, a: 255 }
-  [100.0, 180.0, 260.0, 340.0].any(
-    x => color_on_map(tab, Tundra(7).hatching.place - Vector { x }) == mark
-  )
+  [100.0, 180.0, 260.0, 340.0].any(x => color_on_map(tab, hatching_place() - Vector { x }) == mark)
 }
 
 test "the later of two spreading fingers leads it, and neither lets go" {
@@ -155,8 +151,7 @@ fn is_body_dark(color: TestColor) -> Bool { color.r < 80 and color.g < 50 and co
 
 // How many pixels its body reaches behind its head, after an earlier summer.
 fn drawn_length(leaves: Size, growth: Size) -> Int {
-  end = Spot { place: Tundra(7).hatching.place, heading: 0.0 }
-  tab = open_saved([Season { end, leaves, trail: [], counted_growth: growth }])
+  tab = open_saved([saved_summer(place: hatching_place(), leaves: leaves, growth: growth)])
   tab.click("Continue from winter 1")
   tab.click(css(".winter button"))
   wait(4s)

@@ -1,10 +1,8 @@
 // How sweet, bitter and eaten leaves look, on the ground and on the map.
 import test_tabs { BrowserTab, TestColor, css, wait }
 import ../helpers {
-  color_near_middle, color_on_map, figures, hold, open_saved, panel, wait_for_winter,
+  color_near_middle, color_on_map, figures, hold, open_saved, panel, saved_summer, wait_for_winter,
 }
-import ../rules/life { Season }
-import ../rules/tundra { Spot }
 
 with test_tabs
 
@@ -14,10 +12,7 @@ const ridge = Vector { x: 2560.0, y: 1446.0 }
 const ahead = 210
 const aside = 211
 
-fn summer_on_ridge(eaten: [Int], growth: Size, place: Vector = ridge) -> Season {
-  end = Spot { place, heading: 0.0 }
-  Season { end, leaves: eaten.size, trail: [], counted_growth: growth, eaten }
-}
+const ate_aside = saved_summer(place: ridge, leaves: 1, growth: 5, eaten: [aside])
 
 // The camera takes a moment to settle, and a winter's blizzard to clear.
 fn wake(tab: BrowserTab) {
@@ -40,7 +35,7 @@ fn look_of(tab: BrowserTab, id: Int, seen_from: Vector = ridge) -> Taste? {
 
 test "a sweet leaf changes its look on July 1 and July 21, and a bitter one never does" {
   set_time_limit(180s)
-  tab = open_saved([summer_on_ridge([aside], 5)])
+  tab = open_saved([ate_aside])
   wake(tab)
   for (date, taste) in [
     ("June 30", Taste.young),
@@ -55,7 +50,7 @@ test "a sweet leaf changes its look on July 1 and July 21, and a bitter one neve
 
 test "a reload takes back a summer's bites, and a summer uneaten makes a leaf sweet again" {
   set_time_limit(180s)
-  tab = open_saved([summer_on_ridge([aside], 5)])
+  tab = open_saved([ate_aside])
   wake(tab)
   while panel(tab, "Leaves")[0] == "0" { hold(tab, "up", 250ms) }
   expect panel(tab, "Growth") == ["5", "10 in all"]
@@ -76,7 +71,8 @@ test "a life of one leaf ends as a wisp, and on the same island that leaf is swe
   id = tundra.leaves.find_where(leaf => leaf.place.distance_to(start) < 150.0)
     else panic("one is near")
   tab = open_saved([5, 1, 1, 0, 5, 0, 5].map(growth => {
-    summer_on_ridge(List.filled(min(growth, 1), id), growth)
+    eaten = List.filled(min(growth, 1), id)
+    saved_summer(place: ridge, leaves: eaten.size, growth: growth, eaten: eaten)
   }))
 
   for button in ["Continue from winter 7", "Take wing", "Skip"] { tab.click(button) }
@@ -113,7 +109,7 @@ test "a bite shows what it gave for a moment, in a tint of its leaf's color" {
   // It wakes within reach of one leaf, and a pause holds the bite still while the camera settles.
   offset = Vector { x: 20.0 }
   place = Tundra(7).leaves[aside].place - offset
-  tab = open_saved([summer_on_ridge([eaten_before], 5, place: place)])
+  tab = open_saved([saved_summer(place: place, leaves: 1, growth: 5, eaten: [eaten_before])])
   tab.click("Continue from winter 1")
   tab.click("Wake on June 1")
   wait(750ms)
@@ -131,7 +127,7 @@ test "the map tells sweet, bitter and eaten leaves apart" {
 
   // The first 100 leaves are on other willows. Once it's eaten, a bitter leaf looks like any other.
   before = List.filled_by(100, id => id) + (if each(false, true) { [ahead] } else { [] })
-  tab = open_saved([summer_on_ridge(before, 200)])
+  tab = open_saved([saved_summer(place: ridge, leaves: before.size, growth: 200, eaten: before)])
   wake(tab)
   hold(tab, "up", 4s)
   wait(500ms)

@@ -1,7 +1,6 @@
 import test_tabs { css }
-import ../helpers { figures, open_saved }
-import ../rules/life { Season }
-import ../rules/tundra { Spot, Tundra }
+import ../helpers { figures, open_saved, saved_summer }
+import ../rules/tundra { Tundra }
 import ../rules/vector { Vector }
 
 fn place_under(snow: Int) -> Vector {
@@ -24,8 +23,7 @@ test "a winter's card calls the snow a drift from 20 cm, as the advice does" wit
     (89, "Frozen in a drift"),
     (90, "Buried in a deep drift"),
   )
-  end = Spot { place: place_under(snow), heading: 0.0 }
-  tab = open_saved([Season { end, leaves: 0, trail: [] }])
+  tab = open_saved([saved_summer(place: place_under(snow), leaves: 0)])
   tab.click("Continue from winter 1")
   expect figures(tab)[2] == "{snow} cm" and tab.texts(css(".winter h1")) == [title]
 }

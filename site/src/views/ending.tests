@@ -1,13 +1,13 @@
-import json
 import test_tabs { BrowserTab, TestColor, css, role, wait }
 import ../checkpoint { Checkpoint }
 import ../helpers {
-  color_near_middle, figures, open_game, open_saved, panel, stage, wait_for_winter,
+  color_near_middle, figures, hatching_place, open_game, open_saved, panel, saved_summer, stage,
+  store_save, wait_for_winter,
 }
 import ../paint/camera
 import ../rules/caterpillar { Controls }
 import ../rules/life { Season }
-import ../rules/tundra { Spot, Tundra }
+import ../rules/tundra { Tundra }
 import ../rules/vector { Vector }
 
 with test_tabs
@@ -15,11 +15,11 @@ with test_tabs
 // Each summer goes 100 units further east from where the caterpillar hatched, and eats 10 more
 // leaves than the one before, which give 5 less than three times as much growth.
 fn eastward(count: Int) -> List<Season> {
-  start = Tundra(7).hatching.place
+  start = hatching_place()
   List.filled_by(count, summer => {
     trail = List.filled_by(11, step => start + Vector { x: F64(100 * summer + 10 * step) })
-    (end, leaves) = (Spot { place: trail[10], heading: 0.0 }, 10 * (summer + 1))
-    Season { end, leaves, trail, counted_growth: 3 * leaves - 5 }
+    leaves = 10 * (summer + 1)
+    saved_summer(place: trail[10], leaves: leaves, growth: 3 * leaves - 5, trail: trail)
   })
 }
 
@@ -180,7 +180,7 @@ test "a moth that was saved before there was growth has 2 for each leaf, and is 
 
   // It's still the best when a smaller moth has taken its place.
   tab.click("Same island")
-  tab.store(:local, "checkpoint", json.encode(Checkpoint { seasons: eastward(7) }))
+  store_save(tab, Checkpoint { seasons: eastward(7) })
   tab.reload()
   for button in ["Continue from winter 7", "Take wing", "Skip"] { tab.click(button) }
   expect figures(tab) == ["280", "805", "39 mm", "1,054"]
