@@ -1,9 +1,8 @@
 import test_tabs { TestColor, css, role, wait }
 import ./helpers {
-  color_near_middle, color_on_map, degrees, figures, hatch, hatching_place, hold, leaves, open_game,
-  open_saved_text, panel, snow_here, stage, wait_for_winter,
+  after_ticks, color_near_middle, color_on_map, crawling, degrees, figures, hatch, hatching_place,
+  hold, leaves, open_game, open_saved_text, panel, snow_here, stage, wait_for_winter,
 }
-import ./rules/caterpillar { Controls }
 import ./rules/life { Life }
 import ./rules/tundra { Tundra }
 import ./rules/vector { Vector }
@@ -107,8 +106,7 @@ test "the map marks where the caterpillar is" {
 
 test "the map shows the way that it came, and just the leaves that are left" {
   set_time_limit(120s)
-  var model = Life(Tundra(7))
-  for _ in 0..60 * 15 { _ = model.advance(Controls { posture: :crawling }) }
+  model = after_ticks(Life(Tundra(7)), 60 * 15, crawling)
   tab = hatch()
   hold(tab, "up", 15s)
   wait(500ms)

@@ -1,34 +1,23 @@
 // What's saved at a frost, and what a reload makes of it.
-import test_tabs { BrowserTab, TestColor, becomes_true, css, wait }
+import test_tabs { BrowserTab, TestColor, css, wait }
 import ./game { Phase }
 import ./helpers {
-  color_near_middle, figures, hatch, open_game, open_in, open_saved, panel, store_save, stored_save,
-  stored_text, summers_in_place, wait_for_winter,
+  at_next_thaw, color_near_middle, crawling, figures, hatch, open_ending, open_game, open_in,
+  open_saved, open_winter, panel, resting, store_save, stored_save, stored_text, summers_in_place,
+  wait_for_frost, wait_for_winter,
 }
 import ./rules/calendar
-import ./rules/caterpillar { Controls }
 
 with test_tabs
 
 fn hatch_on_new_island() -> BrowserTab {
-  tab = open_saved(summers_in_place(7))
-  tab.click("Continue from winter 7")
-  tab.click("Take wing")
-  tab.click("Skip")
+  tab = open_ending(summers_in_place(7))
   tab.click("New island")
   tab
 }
 
 fn ground_colors(tab: BrowserTab) -> List<TestColor> {
   [(-100.0, -60.0), (-100.0, 60.0), (0.0, 90.0)].map(((x, y)) => color_near_middle(tab, x, y))
-}
-
-// The first winter of a life, worked out without the page.
-fn after_one_summer(seed: u32, controls: Controls) -> Life {
-  var life = Life(Tundra(seed))
-  while not life.summer.is_over() { _ = life.advance(controls) }
-  life.overwinter()
-  life
 }
 
 test "a frost on a new island saves that island and the trail, and a reload wakes there" {
@@ -39,10 +28,10 @@ test "a frost on a new island saves that island and the trail, and a reload wake
   expect seed != first_seed
 
   // It reloads as the frost takes hold, before the winter's card is up.
-  expect becomes_true(80s, () => tab.count(css(".hud")) == 0)
+  wait_for_frost(tab)
   tab.key_up("up")
   tab.reload()
-  expected = after_one_summer(seed, Controls { posture: :crawling })
+  expected = at_next_thaw(Life(Tundra(seed)), crawling)
   expect expected.seasons[0].leaves > 0 and expected.seasons[0].trail.size > 20
   expect stored_save(tab) == Checkpoint { seed, seasons: expected.seasons }
   tab.click("Continue from winter 1")
@@ -68,8 +57,7 @@ test "a reload finds the snow of the island that was saved, and not the first is
   seasons = summers_in_place(1)
   snow = Tundra(2).land.snow_depth(seasons[0].end.place)
   expect (snow - 55).abs() >= 4
-  tab = open_saved(seasons, seed: 2)
-  tab.click("Continue from winter 1")
+  tab = open_winter(seasons, seed: 2)
   expect figures(tab) == ["31", "62", "{snow} cm", calendar.date((snow + 3) / 4)]
 }
 
@@ -83,7 +71,7 @@ test "with two tabs, a life that one of them hatches goes on in the other, and i
   first.click("Hatch")
   wait_for_winter(first)
   expect stored_save(first)
-    == Checkpoint { seed, seasons: after_one_summer(seed, Controls {}).seasons }
+    == Checkpoint { seed, seasons: at_next_thaw(Life(Tundra(seed)), resting).seasons }
 }
 
 test "a life goes on when there's no room to save it" {
@@ -169,7 +157,7 @@ test "an unsaved life is saved once there's room, unless that would wipe out ano
   newer = Checkpoint { seasons: summers_in_place(3) }
   if has_other_saved { store_save(tab, newer) }
   wait_for_winter(tab)
-  own = Checkpoint { seasons: after_one_summer(7, Controls {}).seasons }
+  own = Checkpoint { seasons: at_next_thaw(Life(Tundra(7)), resting).seasons }
   expect stored_save(tab) == if has_other_saved { newer } else { own }
 }
 
@@ -191,9 +179,7 @@ test "after every frost of a whole life, a reload gives back each summer that's 
     if winter % 2 == 1 { tab.key_down("up") }
     wait_for_winter(tab)
     if winter % 2 == 1 { tab.key_up("up") }
-    controls = Controls { posture: if winter % 2 == 1 { :crawling } else { :resting } }
-    while not model.summer.is_over() { _ = model.advance(controls) }
-    model.overwinter()
+    model = at_next_thaw(model, if winter % 2 == 1 { crawling } else { resting })
     expect stored_save(tab).seasons.size == winter and stored_save(tab).seasons == model.seasons
     tab.reload()
     tab.click("Continue from winter {winter}")

@@ -2,9 +2,9 @@
 import test_tabs { BrowserTab, css, role, wait }
 import ./game { Phase }
 import ./helpers {
-  figures, hatch, open_game, open_in, open_saved, panel, summers_in_place, wait_for_winter,
+  figures, go_to_summer, hatch, hatching_place, open_flight, open_game, open_in, open_saved, panel,
+  saved_summer, summers_in_place, wait_for_winter,
 }
-import ./rules/life { Season }
 
 // It knows when each note that it's given will have died away.
 shared type FakeSpeaker { endings: List<Moment> = [] }
@@ -68,10 +68,9 @@ test "in a pause, a finger mutes and a held M unmutes, and the game stays paused
 }
 
 test "M ends the flight's tune for good, and the moth flies on" {
-  tab = open_saved(summers_in_place(7)
-    .map(it => Season { ..it, trail: List.filled(11, it.end.place) }))
-  tab.click("Continue from winter 7")
-  tab.click("Take wing")
+  start = hatching_place()
+  summer = saved_summer(place: start, leaves: 31, trail: List.filled(11, start))
+  tab = open_flight(List.filled(7, summer))
   wait(500ms)
   expect notes_left() == 9
   tab.press("m")
@@ -141,8 +140,7 @@ test "nothing sounds from a thaw to the flight while it's muted, and a new tune 
   set_time_limit(300s)
   tab = open_saved(summers_in_place(6))
   tab.press("m")
-  tab.click("Continue from winter 6")
-  tab.click("Wake on June 15")
+  go_to_summer(tab, winter: 6)
   tab.key_down("up")
   wait_for_winter(tab)
   tab.key_up("up")

@@ -3,7 +3,8 @@ import json
 import test_tabs { css, wait }
 import ./checkpoint { Checkpoint, read_checkpoint }
 import ./helpers {
-  figures, hold, hollow, open_game, open_in, open_saved, panel, saved_summer, snow_here, store_save,
+  after_ticks, at_next_thaw, crawling, figures, go_to_summer, hold, hollow, open_game, open_in,
+  open_saved, open_winter, panel, saved_summer, snow_here, store_save,
 }
 import ./rules/caterpillar { Controls }
 import ./rules/life { Life, Season }
@@ -35,8 +36,7 @@ test "a save that play couldn't have made gives a new life, and the best total s
 }
 
 test "a summer that ate every leaf on the island loads" with test_tabs {
-  tab = open_saved([saved_summer(leaves: 376)])
-  tab.click("Continue from winter 1")
+  tab = open_winter([saved_summer(leaves: 376)])
   expect figures(tab) == ["376", "752", "86 cm", "June 23"]
 }
 
@@ -44,8 +44,7 @@ test "a summer that ate every leaf on the island loads" with test_tabs {
 fn snow_ahead_of(season: Season) -> Int {
   tab = open_saved([season])
   wait(1s)
-  tab.click("Continue from winter 1")
-  tab.click("Wake on June 23")
+  go_to_summer(tab, thaw: "June 23")
   hold(tab, "up", 3s)
   snow = snow_here(tab)
   tab.close()
@@ -113,15 +112,8 @@ table controls_for(habit: Habit) -> Controls {
 fn expect_every_save_to_load(seed: u32, habits: [Habit]) {
   var life = Life(Tundra(seed))
   while not life.is_moth() {
-    for habit in habits {
-      for _ in 0..600 { _ = life.advance(controls_for(habit)) }
-    }
-
-    while not life.summer.is_over() {
-      _ = life.advance(controls_for(habits.last() else :lie_still))
-    }
-
-    life.overwinter()
+    for habit in habits { life = after_ticks(life, 600, controls_for(habit)) }
+    life = at_next_thaw(life, controls_for(habits.last() else :lie_still))
     save = Checkpoint { seed, seasons: life.seasons }
     expect read_checkpoint(json.encode(save)) == save
   }

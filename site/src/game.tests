@@ -1,8 +1,9 @@
 // Keeping time, pausing, saving and starting over.
 import test_tabs { BrowserTab, css, role, wait }
 import ./helpers {
-  figures, hatch, hatching_place, hold, is_paused, leaves, open_saved, open_saved_text, panel,
-  saved_summer, snow_here, stored_text, summers_in_place,
+  after_ticks, crawling, figures, go_to_summer, hatch, hatching_place, hold, is_paused, leaves,
+  open_saved, open_saved_text, open_winter, panel, saved_summer, snow_here, stored_text,
+  summers_in_place,
 }
 import ./rules/life { Season }
 
@@ -10,9 +11,7 @@ with test_tabs
 
 // The snow that it has reached after crawling for this many ticks, worked out without the page.
 fn snow_after(winter: Season, ticks: Int) -> Int {
-  var model = Life(Tundra(7), seasons: [winter])
-  for _ in 0..ticks { _ = model.advance(Controls { posture: :crawling }) }
-  model.snow_here()
+  after_ticks(Life(Tundra(7), seasons: [winter]), ticks, crawling).snow_here()
 }
 
 test "the calendar and the crawl keep their speed at any screen's frame rate" {
@@ -22,8 +21,7 @@ test "the calendar and the crawl keep their speed at any screen's frame rate" {
   winter = saved_summer(place: hatching_place(), heading: 1.6, leaves: 31)
   (least, most) = (snow_after(winter, 118), snow_after(winter, 122))
   expect snow_after(winter, 112) < least and most < snow_after(winter, 128)
-  tab = open_saved([winter])
-  tab.click("Continue from winter 1")
+  tab = open_winter([winter])
   tab.set_frame_rate(each(30, 60, 144))
   wait(250ms)
   tab.click("Wake on June 15")
@@ -78,8 +76,7 @@ test "a key that's let go during a pause doesn't stick, and the keys work afterw
 }
 
 test "a reload in the middle of a summer goes back to the checkpoint" {
-  tab = open_saved(summers_in_place(1))
-  tab.click("Continue from winter 1")
+  tab = open_winter(summers_in_place(1))
   expect figures(tab) == ["31", "62", "55 cm", "June 15"]
   expect tab.is_visible("Your next summer will last 56 days, of a possible 70.")
   tab.click("Wake on June 15")
@@ -87,8 +84,7 @@ test "a reload in the middle of a summer goes back to the checkpoint" {
   hold(tab, "up", 3s)
   expect panel(tab, "Leaves")[1] == "{31 + leaves(tab)} in all" and leaves(tab) > 0
   tab.reload()
-  tab.click("Continue from winter 1")
-  tab.click("Wake on June 15")
+  go_to_summer(tab)
   expect panel(tab, "Leaves") == ["0", "31 in all"]
 }
 
@@ -108,8 +104,7 @@ test "starting over asks first" {
 test "starting over from a pause asks first too" {
   tab = open_saved(summers_in_place(1))
   saved = stored_text(tab)
-  tab.click("Continue from winter 1")
-  tab.click("Wake on June 15")
+  go_to_summer(tab)
   hold(tab, "up", 3s)
   tab.click("Pause")
   tab.click("Start over")

@@ -1,10 +1,9 @@
 // Growth, bitter leaves and moults, as the panels and cards show them.
 import test_tabs { BrowserTab, becomes_true, css }
 import ./helpers {
-  figures, hatch, hatching_place, open_saved, open_saved_text, panel, saved_summer, stored_save,
-  summers_in_place, wait_for_winter,
+  at_frost, crawling, figures, hatch, hatching_place, open_saved_text, open_summer, open_winter,
+  panel, saved_summer, stored_save, summers_in_place, wait_for_winter,
 }
-import ./rules/caterpillar { Controls }
 import ./rules/life { Life }
 import ./rules/tundra { Tundra }
 
@@ -43,11 +42,10 @@ test "a straight crawl through the first summer gives 26 growth from 7 leaves" {
 }
 
 fn expect_news(growths: [Size], news: [Text]) {
-  tab = open_saved(growths.map(growth => {
+  tab = open_winter(growths.map(growth => {
     saved_summer(place: hatching_place(), leaves: (growth + 4) / 5, growth: growth)
   }))
 
-  tab.click("Continue from winter {growths.size}")
   expect moult_news(tab) == news and figures(tab)[1] == growths[growths.size - 1].with_commas()
   tab.close()
 }
@@ -68,9 +66,7 @@ test "a winter's card announces new moults, or else what the next needs, if one 
 
 test "the forecast gives the days of June in every summer but the seventh" {
   winters = each(5, 6)
-  tab = open_saved(summers_in_place(winters))
-  tab.click("Continue from winter {winters}")
-  tab.click("Wake on June 15")
+  tab = open_summer(summers_in_place(winters))
   june: List<Text> = if winters == 5 { ["16 days of June"] } else { [] }
   expect panel(tab, "Forecast")[..2] == ["Thaw June 15", "55 cm of snow"]
   expect panel(tab, "Forecast")[2..] == june
@@ -84,9 +80,8 @@ test "a life that was saved before there was growth goes on, with 2 for each lea
   tab.click("Continue from winter 1")
   expect figures(tab) == ["376", "752", "86 cm", "June 23"]
   expect moult_news(tab) == ["3 new moults! Your bite's reach is now 34."]
-  var model = Life(Tundra(7), seasons: stored_save(tab).seasons)
+  model = at_frost(Life(Tundra(7), seasons: stored_save(tab).seasons), crawling)
   expect model.summer.bitter.is_empty()
-  while not model.summer.is_over() { _ = model.advance(Controls { posture: :crawling }) }
   tab.click("Wake on June 23")
   tab.key_down("up")
   expect panel(tab, "Growth") == ["0", "752 in all"]

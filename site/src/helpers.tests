@@ -76,18 +76,12 @@ pub fn color_on_map(tab: BrowserTab, place: Vector) -> TestColor {
 // The figures on the card that's showing.
 pub fn figures(tab: BrowserTab) -> List<Text> { tab.texts(css(".sheet dd")) }
 
-pub fn wait_for_winter(tab: BrowserTab) {
-  expect becomes_true(80s, () => tab.count(css(".winter")) == 1)
+pub fn wait_for_frost(tab: BrowserTab) {
+  expect becomes_true(80s, () => tab.count(css(".hud")) == 0)
 }
 
-// The first summer's trail is that of a caterpillar that crawled straight on until the frost.
-pub fn expect_straight_crawl_to_be_saved(tab: BrowserTab) {
-  var model = Life(Tundra(7))
-  while not model.summer.is_over() { _ = model.advance(Controls { posture: :crawling }) }
-  saved = stored_save(tab)
-  trail = model.summer.trail()
-  expect saved.seasons[0].trail.size == trail.size
-  for i, point in saved.seasons[0].trail { expect point.distance_to(trail[i]) < 1e-6 }
+pub fn wait_for_winter(tab: BrowserTab) {
+  expect becomes_true(80s, () => tab.count(css(".winter")) == 1)
 }
 
 // The snow is 55 cm deep here, and thaws on June 15.
@@ -139,16 +133,80 @@ pub fn open_saved_text(text: Str) -> BrowserTab {
   tab
 }
 
+// These two go from the title through a winter's card, by the labels that the buttons must have.
+pub fn go_to_summer(tab: BrowserTab, winter: Int = 1, thaw: Str = "June 15") {
+  tab.click("Continue from winter {winter}")
+  tab.click("Wake on {thaw}")
+}
+
+pub fn go_to_flight(tab: BrowserTab) {
+  tab.click("Continue from winter 7")
+  tab.click("Take wing")
+}
+
+pub fn open_winter(seasons: Seasons, seed: u32 = 7) -> BrowserTab {
+  tab = open_saved(seasons, seed: seed)
+  tab.click("Continue from winter {seasons.size}")
+  tab
+}
+
+pub fn open_summer(seasons: Seasons, thaw: Str = "June 15") -> BrowserTab {
+  tab = open_saved(seasons)
+  go_to_summer(tab, winter: seasons.size, thaw: thaw)
+  tab
+}
+
+pub fn open_flight(seasons: Seasons) -> BrowserTab {
+  tab = open_saved(seasons)
+  go_to_flight(tab)
+  tab
+}
+
+pub fn open_ending(seasons: Seasons) -> BrowserTab {
+  tab = open_flight(seasons)
+  tab.click("Skip")
+  tab
+}
+
 pub fn open_in(phase: Phase) -> BrowserTab {
-  tab = open_saved(summers_in_place(if phase is :flight | :ending { 7 } else { 1 }))
-  if phase != :title { tab.click(css(".title .primary")) }
-  if phase is not :title | :winter { tab.click(css(".winter button")) }
-  match phase {
-    :paused => tab.click("Pause")
-    :freezing => expect becomes_true(80s, () => tab.count(css(".hud")) == 0)
-    :ending => tab.click("Skip")
-    :title | :winter | :playing | :flight => {}
+  seasons = summers_in_place(if phase is :flight | :ending { 7 } else { 1 })
+  tab = match phase {
+    :title => open_saved(seasons)
+    :winter => open_winter(seasons)
+    :playing | :paused | :freezing => open_summer(seasons)
+    :flight => open_flight(seasons)
+    :ending => open_ending(seasons)
   }
 
+  if phase == :paused { tab.click("Pause") }
+  if phase == :freezing { wait_for_frost(tab) }
   tab
+}
+
+pub const crawling = Controls { posture: :crawling }
+pub const resting = Controls {}
+
+// These play a life by the rules alone, to work out what the page should show.
+pub fn after_ticks(take life: Life, ticks: Int, controls: Controls) -> Life {
+  for _ in 0..ticks { _ = life.advance(controls) }
+  life
+}
+
+pub fn at_frost(take life: Life, controls: Controls) -> Life {
+  while not life.summer.is_over() { _ = life.advance(controls) }
+  life
+}
+
+pub fn at_next_thaw(take life: Life, controls: Controls) -> Life {
+  var next = at_frost(life, controls)
+  next.overwinter()
+  next
+}
+
+// The first summer's trail is that of a caterpillar that crawled straight on until the frost.
+pub fn expect_straight_crawl_to_be_saved(tab: BrowserTab) {
+  saved = stored_save(tab)
+  trail = at_frost(Life(Tundra(7)), crawling).summer.trail()
+  expect saved.seasons[0].trail.size == trail.size
+  for i, point in saved.seasons[0].trail { expect point.distance_to(trail[i]) < 1e-6 }
 }

@@ -1,7 +1,10 @@
 // That everything fits a phone, and leaves the caterpillar in view.
 import test_tabs { BoundingBox, BrowserTab, css, wait }
-import ./helpers { hold, open_saved, saved_summer }
+import ./helpers {
+  go_to_summer, hold, open_ending, open_saved, open_summer, open_winter, saved_summer,
+}
 import ./paint/camera { usual_zoom }
+import ./rules/life { Seasons }
 import ./rules/vector { Vector }
 
 with test_tabs
@@ -17,8 +20,8 @@ const longest_body = 125.0
 const widest_ball = 48.0
 
 // Each summer ate the whole island in June, which makes the longest figures. It froze in a drift.
-fn open_gorged(winters: Int) -> BrowserTab {
-  open_saved(List.filled(winters, saved_summer(leaves: 376, growth: 1880)))
+fn gorged(winters: Int) -> Seasons {
+  List.filled(winters, saved_summer(leaves: 376, growth: 1880))
 }
 
 fn resize(tab: BrowserTab, size: (Int, Int)) -> Vector {
@@ -54,9 +57,7 @@ fn expect_card_to_fit(tab: BrowserTab, selector: Str, screen: Vector, parts: Str
 
 test "a summer's panels fit, and leave room for the largest caterpillar whichever way it lies" {
   set_time_limit(180s)
-  tab = open_gorged(5)
-  tab.click("Continue from winter 5")
-  tab.click("Wake on June 23")
+  tab = open_summer(gorged(5), thaw: "June 23")
 
   // This is the longest advice.
   wait(36s)
@@ -78,9 +79,7 @@ test "a summer's panels fit, and leave room for the largest caterpillar whicheve
 
 test "the take-back button fits, and moves and covers nothing" {
   set_time_limit(180s)
-  tab = open_gorged(5)
-  tab.click("Continue from winter 5")
-  tab.click("Wake on June 23")
+  tab = open_summer(gorged(5), thaw: "June 23")
   wait(36s)
   layouts = screens.map(size => {
     _ = resize(tab, size)
@@ -102,8 +101,7 @@ test "the take-back button fits, and moves and covers nothing" {
 
 test "a winter's card fits, and leaves the sleeper in view" {
   set_time_limit(180s)
-  tab = open_gorged(each(1, 7))
-  tab.click(css(".title .primary"))
+  tab = open_winter(gorged(each(1, 7)))
   for size in screens {
     screen = resize(tab, size)
     expect_card_to_fit(tab, ".winter", screen, "h2, h1, dd, p, button")
@@ -115,7 +113,7 @@ test "a winter's card fits, and leaves the sleeper in view" {
 
 test "the help leaves the buttons in view, and on the title the caterpillar too" {
   set_time_limit(180s)
-  tab = open_gorged(1)
+  tab = open_saved(gorged(1))
   for size in screens {
     screen = resize(tab, size)
     expect_card_to_fit(tab, ".title", screen, "h1, .prose, button")
@@ -125,7 +123,8 @@ test "the help leaves the buttons in view, and on the title the caterpillar too"
     expect distance_to(tab.bounding_box(css(".title")), ball) >= widest_ball * view.zoom
   }
 
-  for button in ["Continue from winter 1", "Wake on June 23", "Pause"] { tab.click(button) }
+  go_to_summer(tab, thaw: "June 23")
+  tab.click("Pause")
   for size in screens {
     expect_card_to_fit(tab, "dialog", resize(tab, size), "h1, .prose, .row")
   }
@@ -133,8 +132,7 @@ test "the help leaves the buttons in view, and on the title the caterpillar too"
 
 test "the ending shows its figures and buttons, and every column of its table" {
   set_time_limit(180s)
-  tab = open_gorged(7)
-  for button in ["Continue from winter 7", "Take wing", "Skip"] { tab.click(button) }
+  tab = open_ending(gorged(7))
   for size in screens {
     expect_card_to_fit(tab, ".sheet", resize(tab, size), "h1, dd, .choices, th")
   }
@@ -142,9 +140,7 @@ test "the ending shows its figures and buttons, and every column of its table" {
 
 // The longest figures and advice are showing, and so is "Take back".
 fn open_fullest_summer() -> BrowserTab {
-  tab = open_gorged(5)
-  tab.click("Continue from winter 5")
-  tab.click("Wake on June 23")
+  tab = open_summer(gorged(5), thaw: "June 23")
   wait(36s)
   hold(tab, "space", 250ms)
   expect tab.has_text(css(".advice"), "Climb to bare, high ground.")

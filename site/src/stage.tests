@@ -1,10 +1,9 @@
 // What the canvas shows, and the gestures that are made on it.
 import test_tabs { BrowserTab, TestColor, css, open_blank_tab, role, wait }
 import ./helpers {
-  color_near_middle, color_on_map, hatch, hatching_place, hold, leaves, open_saved, saved_summer,
-  snow_here,
+  after_ticks, color_near_middle, color_on_map, crawling, hatch, hatching_place, hold, leaves,
+  open_summer, resting, saved_summer, snow_here,
 }
-import ./rules/caterpillar { Controls }
 import ./rules/life { Life }
 import ./rules/tundra { Tundra }
 
@@ -25,9 +24,7 @@ test "the leaves that are drawn are the ones that haven't been counted" {
   // It wakes just west of the westernmost leaf, with its tail lying away from the rest.
   first = willow.leaves.min_by(leaf => leaf.place.x.to_int_clamped()) else panic("it has leaves")
   place = first.place - Vector { x: 20.0 }
-  tab = open_saved([saved_summer(place: place, leaves: 0)])
-  tab.click("Continue from winter 1")
-  tab.click(css(".winter button"))
+  tab = open_summer([saved_summer(place: place, leaves: 0)], thaw: "June 2")
   wait(5s)
   in_reach = willow.leaves.count(leaf => leaf.place.distance_to(place) < 25.0)
   expect leaves(tab) == in_reach and in_reach >= 1
@@ -38,12 +35,10 @@ test "the leaves that are drawn are the ones that haven't been counted" {
 }
 
 test "a leaf that's been eaten stays gone from the picture, after the caterpillar has moved on" {
-  var model = Life(Tundra(7))
-  for _ in 0..60 * 7 { _ = model.advance(Controls { posture: :crawling }) }
+  model = after_ticks(after_ticks(Life(Tundra(7)), 60 * 7, crawling), 60 * 3, resting)
   tab = hatch()
   hold(tab, "up", 7s)
   wait(3s)
-  for _ in 0..60 * 3 { _ = model.advance(Controls {}) }
   expect leaves(tab) == model.summer.leaf_count()
 
   // These are on the screen, and hidden by neither snow, the caterpillar nor its sundial.
@@ -151,9 +146,7 @@ fn is_body_dark(color: TestColor) -> Bool { color.r < 80 and color.g < 50 and co
 
 // How many pixels its body reaches behind its head, after an earlier summer.
 fn drawn_length(leaves: Size, growth: Size) -> Int {
-  tab = open_saved([saved_summer(place: hatching_place(), leaves: leaves, growth: growth)])
-  tab.click("Continue from winter 1")
-  tab.click(css(".winter button"))
+  tab = open_summer([saved_summer(place: hatching_place(), leaves: leaves, growth: growth)])
   wait(4s)
   var length = 0
   for x in 30..90 by 2 {

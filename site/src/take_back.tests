@@ -1,10 +1,9 @@
 // Taking back a roll, in the page. At four frames a second, each frame is a quarter of a day.
 import test_tabs { BrowserTab, becomes_true, css, wait }
 import ./helpers {
-  color_near_middle, date, degrees, expect_straight_crawl_to_be_saved, figures, hatch,
-  hatch_by_touch, hold, is_curled, leaves, open_in, panel, snow_here, wait_for_winter,
+  after_ticks, color_near_middle, date, degrees, expect_straight_crawl_to_be_saved, figures, hatch,
+  hatch_by_touch, hold, is_curled, leaves, open_in, panel, resting, snow_here, wait_for_winter,
 }
-import ./rules/caterpillar { Controls }
 import ./rules/life { Life }
 import ./rules/tundra { Tundra }
 
@@ -211,8 +210,7 @@ test "one finger takes a roll back while another holds the curl button, and neit
   wait(1s)
 
   // Any turn would have changed how much sun it caught.
-  var model = Life(Tundra(7))
-  for _ in 0..120 { _ = model.advance(Controls {}) }
+  model = after_ticks(Life(Tundra(7)), 120, resting)
   expect degrees(tab) == (model.summer.caterpillar.warmth + 500) / 1000
   expect snow_here(tab) == 55 and not is_curled(tab)
   tab.finger_up()

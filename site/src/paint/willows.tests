@@ -1,7 +1,8 @@
 // How sweet, bitter and eaten leaves look, on the ground and on the map.
-import test_tabs { BrowserTab, TestColor, css, wait }
+import test_tabs { BrowserTab, TestColor, wait }
 import ../helpers {
-  color_near_middle, color_on_map, figures, hold, open_saved, panel, saved_summer, wait_for_winter,
+  color_near_middle, color_on_map, figures, go_to_summer, hold, open_ending, open_saved,
+  open_summer, panel, saved_summer, wait_for_winter,
 }
 
 with test_tabs
@@ -15,9 +16,8 @@ const aside = 211
 const ate_aside = saved_summer(place: ridge, leaves: 1, growth: 5, eaten: [aside])
 
 // The camera takes a moment to settle, and a winter's blizzard to clear.
-fn wake(tab: BrowserTab) {
-  tab.click(css(".title .primary"))
-  tab.click(css(".winter button"))
+fn wake_on_ridge(tab: BrowserTab, winter: Int = 1) {
+  go_to_summer(tab, winter: winter, thaw: "June 1")
   wait(4s)
 }
 
@@ -36,7 +36,7 @@ fn look_of(tab: BrowserTab, id: Int, seen_from: Vector = ridge) -> Taste? {
 test "a sweet leaf changes its look on July 1 and July 21, and a bitter one never does" {
   set_time_limit(180s)
   tab = open_saved([ate_aside])
-  wake(tab)
+  wake_on_ridge(tab)
   for (date, taste) in [
     ("June 30", Taste.young),
     ("July 1", Taste.full_grown),
@@ -51,16 +51,16 @@ test "a sweet leaf changes its look on July 1 and July 21, and a bitter one neve
 test "a reload takes back a summer's bites, and a summer uneaten makes a leaf sweet again" {
   set_time_limit(180s)
   tab = open_saved([ate_aside])
-  wake(tab)
+  wake_on_ridge(tab)
   while panel(tab, "Leaves")[0] == "0" { hold(tab, "up", 250ms) }
   expect panel(tab, "Growth") == ["5", "10 in all"]
   tab.reload()
-  wake(tab)
+  wake_on_ridge(tab)
   expect panel(tab, "Growth") == ["0", "5 in all"]
   expect look_of(tab, aside) == :bitter and look_of(tab, ahead) == :young
   wait_for_winter(tab)
   tab.reload()
-  wake(tab)
+  wake_on_ridge(tab, winter: 2)
   expect tab.is_visible("Summer 3 of 7") and panel(tab, "Growth") == ["0", "5 in all"]
   expect look_of(tab, aside) == :young and look_of(tab, ahead) == :young
 }
@@ -70,12 +70,11 @@ test "a life of one leaf ends as a wisp, and on the same island that leaf is swe
   start = tundra.hatching.place
   id = tundra.leaves.find_where(leaf => leaf.place.distance_to(start) < 150.0)
     else panic("one is near")
-  tab = open_saved([5, 1, 1, 0, 5, 0, 5].map(growth => {
+  tab = open_ending([5, 1, 1, 0, 5, 0, 5].map(growth => {
     eaten = List.filled(min(growth, 1), id)
     saved_summer(place: ridge, leaves: eaten.size, growth: growth, eaten: eaten)
   }))
 
-  for button in ["Continue from winter 7", "Take wing", "Skip"] { tab.click(button) }
   expect tab.is_visible("A wisp of a moth") and figures(tab) == ["5", "17", "28 mm", "17"]
   tab.click("Same island")
   wait(6s)
@@ -109,9 +108,8 @@ test "a bite shows what it gave for a moment, in a tint of its leaf's color" {
   // It wakes within reach of one leaf, and a pause holds the bite still while the camera settles.
   offset = Vector { x: 20.0 }
   place = Tundra(7).leaves[aside].place - offset
-  tab = open_saved([saved_summer(place: place, leaves: 1, growth: 5, eaten: [eaten_before])])
-  tab.click("Continue from winter 1")
-  tab.click("Wake on June 1")
+  before = saved_summer(place: place, leaves: 1, growth: 5, eaten: [eaten_before])
+  tab = open_summer([before], thaw: "June 1")
   wait(750ms)
   tab.click("Pause")
   wait(4s)
@@ -128,7 +126,7 @@ test "the map tells sweet, bitter and eaten leaves apart" {
   // The first 100 leaves are on other willows. Once it's eaten, a bitter leaf looks like any other.
   before = List.filled_by(100, id => id) + (if each(false, true) { [ahead] } else { [] })
   tab = open_saved([saved_summer(place: ridge, leaves: before.size, growth: 200, eaten: before)])
-  wake(tab)
+  wake_on_ridge(tab)
   hold(tab, "up", 4s)
   wait(500ms)
   expect color_on_map(tab, leaves[150].place) == TestColor { r: 63, g: 174, b: 42, a: 255 }

@@ -1,5 +1,5 @@
 import test_tabs { css }
-import ../helpers { figures, open_saved, saved_summer }
+import ../helpers { figures, open_winter, saved_summer }
 import ../rules/tundra { Tundra }
 import ../rules/vector { Vector }
 
@@ -23,7 +23,6 @@ test "a winter's card calls the snow a drift from 20 cm, as the advice does" wit
     (89, "Frozen in a drift"),
     (90, "Buried in a deep drift"),
   )
-  tab = open_saved([saved_summer(place: place_under(snow), leaves: 0)])
-  tab.click("Continue from winter 1")
+  tab = open_winter([saved_summer(place: place_under(snow), leaves: 0)])
   expect figures(tab)[2] == "{snow} cm" and tab.texts(css(".winter h1")) == [title]
 }

@@ -1,11 +1,11 @@
-import test_tabs { BrowserTab, TestColor, css, role, wait }
+import test_tabs { TestColor, css, role, wait }
 import ../checkpoint { Checkpoint }
 import ../helpers {
-  color_near_middle, figures, hatching_place, open_game, open_saved, panel, saved_summer, stage,
-  store_save, wait_for_winter,
+  at_frost, color_near_middle, crawling, figures, go_to_flight, hatching_place, open_ending,
+  open_flight, open_game, open_saved, open_winter, panel, saved_summer, stage, store_save,
+  wait_for_winter,
 }
 import ../paint/camera
-import ../rules/caterpillar { Controls }
 import ../rules/life { Season }
 import ../rules/tundra { Tundra }
 import ../rules/vector { Vector }
@@ -23,15 +23,8 @@ fn eastward(count: Int) -> List<Season> {
   })
 }
 
-fn take_wing() -> BrowserTab {
-  tab = open_saved(eastward(7))
-  tab.click("Continue from winter 7")
-  tab.click("Take wing")
-  tab
-}
-
 test "the moth flies back over every summer, last to first, and then lands" {
-  tab = take_wing()
+  tab = open_flight(eastward(7))
   expect tab.texts(role(:status)).has("Wings, at last.")
   wait(3500ms)
   for summer in reverse 1..=7 {
@@ -46,7 +39,7 @@ test "the moth flies back over every summer, last to first, and then lands" {
 fn is_wing_pale(color: TestColor) -> Bool { color.r > 200 and color.g > 195 and color.b > 160 }
 
 test "the moth stays in view as it flies" {
-  tab = take_wing()
+  tab = open_flight(eastward(7))
   wait(4s)
   for _ in 0..3 {
     wait(1500ms)
@@ -56,8 +49,7 @@ test "the moth stays in view as it flies" {
 }
 
 test "the table gives each summer's thaw from the snow of the winter before" {
-  tab = take_wing()
-  tab.click("Skip")
+  tab = open_ending(eastward(7))
   land = Tundra(7).land
   var snow = 55
   var expected = List<Text>()
@@ -77,8 +69,7 @@ test "the table gives each summer's thaw from the snow of the winter before" {
 }
 
 test "the ending draws each summer's trail in its own color" {
-  tab = take_wing()
-  tab.click("Skip")
+  tab = open_ending(eastward(7))
   tab.resize(1000, 700)
   wait(6s)
 
@@ -92,20 +83,17 @@ test "the ending draws each summer's trail in its own color" {
 
 test "the seventh summer ends in a moth, whose record is kept" {
   set_time_limit(180s)
-  tab = open_saved(eastward(6))
-  tab.click("Continue from winter 6")
+  tab = open_winter(eastward(6))
   tab.click(css(".winter button"))
   expect tab.is_visible("Summer 7 of 7")
   tab.key_down("up")
   wait_for_winter(tab)
   tab.key_up("up")
-  var model = Life(Tundra(7), seasons: eastward(6))
-  while not model.summer.is_over() { _ = model.advance(Controls { posture: :crawling }) }
+  model = at_frost(Life(Tundra(7), seasons: eastward(6)), crawling)
   (leaves, growth) = (210 + model.summer.leaf_count(), 600 + model.summer.growth)
   expect growth > 600 and tab.stored(:local, "most growth") == "{growth}"
   tab.reload()
-  tab.click("Continue from winter 7")
-  tab.click("Take wing")
+  go_to_flight(tab)
   tab.click("Skip")
   expect figures(tab)[..2] == ["{leaves}", "{growth}"] and figures(tab)[3] == "{growth}"
 }
@@ -127,7 +115,7 @@ test "the ending lights up the trail that was just crawled, and a worse moth set
   var model = Life(Tundra(7), seasons: eastward(6))
   var path = List<Vector>()
   while not model.summer.is_over() {
-    _ = model.advance(Controls { posture: :crawling })
+    _ = model.advance(crawling)
     path.push(model.summer.caterpillar.place)
   }
 
@@ -146,7 +134,7 @@ test "the ending lights up the trail that was just crawled, and a worse moth set
 }
 
 test "a better record from before is still the best" {
-  tab = take_wing()
+  tab = open_flight(eastward(7))
   tab.store(:local, "most growth", "900")
   tab.click("Skip")
   expect figures(tab) == ["280", "805", "39 mm", "900"]
@@ -154,8 +142,7 @@ test "a better record from before is still the best" {
 
 test "a new life starts afresh, on the same island or another" {
   set_time_limit(120s)
-  tab = take_wing()
-  tab.click("Skip")
+  tab = open_ending(eastward(7))
   choice = each("Same island", "New island")
   tab.click(choice)
   expect tab.is_visible("Summer 1 of 7") and panel(tab, "Leaves") == ["0", "0 in all"]
@@ -174,7 +161,8 @@ test "a moth that was saved before there was growth has 2 for each leaf, and is 
   tab.store(:local, "most leaves", "1200")
   tab.store(:local, "checkpoint", "\{\"seed\":7,\"seasons\":[{seasons.join(",")}]}")
   tab.reload()
-  for button in ["Continue from winter 7", "Take wing", "Skip"] { tab.click(button) }
+  go_to_flight(tab)
+  tab.click("Skip")
   expect tab.is_visible("A sturdy moth") and figures(tab) == ["527", "1,054", "43 mm", "1,054"]
   expect tab.texts(css("tbody td"))[..5] == ["1", "June 15", "77", "154", "86 cm"]
 
@@ -182,6 +170,7 @@ test "a moth that was saved before there was growth has 2 for each leaf, and is 
   tab.click("Same island")
   store_save(tab, Checkpoint { seasons: eastward(7) })
   tab.reload()
-  for button in ["Continue from winter 7", "Take wing", "Skip"] { tab.click(button) }
+  go_to_flight(tab)
+  tab.click("Skip")
   expect figures(tab) == ["280", "805", "39 mm", "1,054"]
 }
