@@ -1,15 +1,14 @@
 import test_tabs { TestColor, css, role, wait }
 import ./helpers {
-  after_ticks, color_near_middle, color_on_map, crawling, degrees, figures, hatch, hatching_place,
-  hold, leaves, open_game, open_saved_text, panel, snow_here, stage, wait_for_winter,
+  after_ticks, color_on_map, crawling, date, degrees, figures, hatch, hatching_place, hold,
+  is_body_at, is_curled, leaves, neck, open_game, open_saved_text, panel, snow_here, stage,
+  wait_for_winter,
 }
 import ./rules/life { Life }
 import ./rules/tundra { Tundra }
 import ./rules/vector { Vector }
 
 with test_tabs
-
-fn is_dark(color: TestColor) -> Bool { color.r < 110 and color.g < 70 and color.b < 60 }
 
 test "the first summer begins on the day that the snow there allows" {
   tab = hatch()
@@ -23,16 +22,11 @@ test "the first summer begins on the day that the snow there allows" {
 
 test "the caterpillar is drawn in the middle, and its tail swings round as it turns" {
   tab = hatch()
-
-  // This is the plain brown segment behind its neck, 6 map units from the middle.
-  (west, east) = (-4.5, 4.5)
   wait(2s)
-  expect is_dark(color_near_middle(tab, west, 0.0))
-    and not is_dark(color_near_middle(tab, 22.0, 0.0))
+  expect is_body_at(tab, -neck) and not is_body_at(tab, 22.0)
   hold(tab, "left", 750ms)
   wait(2s)
-  expect is_dark(color_near_middle(tab, east, 0.0))
-    and not is_dark(color_near_middle(tab, -22.0, 0.0))
+  expect is_body_at(tab, neck) and not is_body_at(tab, -22.0)
 }
 
 test "turning broadside warms it faster than facing the sun" {
@@ -65,7 +59,7 @@ test "the letters steer and curl as the arrows do" {
   expect if key == "a" { degrees(tab) >= 18 } else { degrees(tab) <= 10 }
   tab.key_down(if key == "a" { "s" } else { "down" })
   wait(500ms)
-  expect tab.attribute("Hold to curl", "aria-pressed") == "true"
+  expect is_curled(tab)
 }
 
 test "a press far away crawls there, and one close by only turns" {
@@ -92,10 +86,10 @@ test "the curl button curls it only while it's held" {
   tab.point_at("Hold to curl", 10.0, 10.0)
   tab.pointer_down()
   wait(1s)
-  expect tab.attribute("Hold to curl", "aria-pressed") == "true"
+  expect is_curled(tab)
   tab.pointer_up()
   wait(1s)
-  expect tab.attribute("Hold to curl", "aria-pressed") == "false"
+  expect not is_curled(tab)
 }
 
 test "the map marks where the caterpillar is" {
@@ -142,7 +136,7 @@ test "the next summer begins where this one froze, on the date that was forecast
   wait_for_winter(tab)
   expect figures(tab) == ["{eaten}", growth, "{snow} cm", thaw]
   tab.click("Wake on {thaw}")
-  expect tab.is_visible("Summer 2 of 7") and panel(tab, "Calendar")[0] == thaw
+  expect tab.is_visible("Summer 2 of 7") and date(tab) == thaw
   expect panel(tab, "Forecast") == forecast and forecast[0] == "Thaw {thaw}"
   expect panel(tab, "Leaves") == ["0", "{eaten} in all"]
 }
@@ -168,7 +162,7 @@ test "on an island whose likeliest place is in the water, it hatches on dry land
   tab.click("Hatch")
   island = Tundra(1979)
   expect island.land.is_dry(island.hatching.place)
-  expect panel(tab, "Calendar")[0] == "June 4" and snow_here(tab) == 10
+  expect date(tab) == "June 4" and snow_here(tab) == 10
   hold(tab, "up", 8s)
   expect leaves(tab) > 0
 }

@@ -2,7 +2,7 @@
 import test_tabs { BrowserTab, TestColor, css, wait }
 import ./game { Phase }
 import ./helpers {
-  at_next_thaw, color_near_middle, crawling, figures, hatch, open_ending, open_game, open_in,
+  at_next_thaw, color_near_middle, crawling, date, figures, hatch, open_ending, open_game, open_in,
   open_saved, open_winter, panel, resting, store_save, stored_save, stored_text, summers_in_place,
   wait_for_frost, wait_for_winter,
 }
@@ -39,7 +39,7 @@ test "a frost on a new island saves that island and the trail, and a reload wake
   expect figures(tab)
     == ["{expected.total_leaves()}", "{expected.total_growth()}", "{expected.snow_here()} cm", thaw]
   tab.click("Wake on {thaw}")
-  expect panel(tab, "Calendar")[0] == thaw
+  expect date(tab) == thaw
 }
 
 test "a new island looks the same before and after a reload" {
@@ -84,7 +84,7 @@ test "a life goes on when there's no room to save it" {
   tab.show()
   tab.click("Wake on June 15")
   wait(2500ms)
-  expect tab.is_visible("Summer 2 of 7") and panel(tab, "Calendar")[0] == "June 17"
+  expect tab.is_visible("Summer 2 of 7") and date(tab) == "June 17"
 }
 
 test "a tab that was left open doesn't wipe out the winters that another has saved since" {

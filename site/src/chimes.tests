@@ -2,7 +2,7 @@
 import test_tabs { BrowserTab, css, role, wait }
 import ./game { Phase }
 import ./helpers {
-  figures, go_to_summer, hatch, hatching_place, open_flight, open_game, open_in, open_saved, panel,
+  date, figures, go_to_summer, hatch, hatching_place, open_flight, open_game, open_in, open_saved,
   saved_summer, summers_in_place, wait_for_winter,
 }
 
@@ -22,8 +22,6 @@ with test_tabs, Speaker = FakeSpeaker {}
 // How many notes are ringing, or waiting their turn.
 fn notes_left() -> Int { Speaker.endings.count(ending => ending > Clock.now()) }
 
-fn shows_muted(tab: BrowserTab) -> Bool { tab.attribute("Mute", "aria-pressed") == "true" }
-
 test "hatching rings a short chime" {
   _ = hatch()
   expect notes_left() == 4
@@ -41,11 +39,11 @@ test "the flight has a tune of nine notes, one after another" {
 test "M on the title silences the first chime, and lasts through a reload" {
   tab = open_game()
   tab.press("m")
-  expect shows_muted(tab)
+  expect helpers.is_muted(tab)
   tab.click("Hatch")
   expect tab.is_visible("Summer 1 of 7") and Speaker.endings.is_empty()
   tab.reload()
-  expect shows_muted(tab)
+  expect helpers.is_muted(tab)
 }
 
 test "in a pause, a finger mutes and a held M unmutes, and the game stays paused" {
@@ -53,18 +51,18 @@ test "in a pause, a finger mutes and a held M unmutes, and the game stays paused
   tab.click("Pause")
   tab.tap("Mute")
   wait(2s)
-  expect shows_muted(tab)
-  expect tab.is_visible(role(:dialog, "Paused")) and panel(tab, "Calendar")[0] == "June 15"
+  expect helpers.is_muted(tab)
+  expect tab.is_visible(role(:dialog, "Paused")) and date(tab) == "June 15"
   tab.key_down("m")
   for _ in 0..3 {
-    expect not shows_muted(tab)
+    expect not helpers.is_muted(tab)
     tab.key_repeat("m")
   }
 
   tab.key_up("m")
   wait(2s)
-  expect not shows_muted(tab)
-  expect tab.is_visible(role(:dialog, "Paused")) and panel(tab, "Calendar")[0] == "June 15"
+  expect not helpers.is_muted(tab)
+  expect tab.is_visible(role(:dialog, "Paused")) and date(tab) == "June 15"
 }
 
 test "M ends the flight's tune for good, and the moth flies on" {
@@ -76,7 +74,7 @@ test "M ends the flight's tune for good, and the moth flies on" {
   tab.press("m")
   expect notes_left() == 0
   tab.press("m")
-  expect notes_left() == 0 and not shows_muted(tab)
+  expect notes_left() == 0 and not helpers.is_muted(tab)
   wait(3s)
   expect notes_left() == 0 and tab.texts(css(".caption p")) == ["Back over summer 7: 31 leaves"]
 }
@@ -101,7 +99,7 @@ fn flip(tab: BrowserTab, switch: Switch) {
     }
     :finger => tab.tap("Mute")
     :mouse => tab.click("Mute")
-    :other_tab => tab.store(:local, "muted", "{not shows_muted(tab)}")
+    :other_tab => tab.store(:local, "muted", "{not helpers.is_muted(tab)}")
   }
 }
 
@@ -113,10 +111,10 @@ test "on every screen, every way of muting brings silence and does nothing else"
     // This stands for a tune that's still ringing.
     Speaker.ring(440.0, 0.0, 60.0)
     flip(tab, switch)
-    expect shows_muted(tab) and notes_left() == 0
+    expect helpers.is_muted(tab) and notes_left() == 0
     expect tab.screen() == screen.replace("[Mute]", "[Mute, on]")
     flip(tab, switch)
-    expect not shows_muted(tab) and notes_left() == 0
+    expect not helpers.is_muted(tab) and notes_left() == 0
     expect tab.screen() == screen and tab.texts(css(":focus")) == focus
   }
 }

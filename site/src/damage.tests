@@ -3,8 +3,8 @@ import json
 import test_tabs { css, wait }
 import ./checkpoint { Checkpoint, read_checkpoint }
 import ./helpers {
-  after_ticks, at_next_thaw, crawling, figures, go_to_summer, hold, hollow, open_game, open_in,
-  open_saved, open_winter, panel, saved_summer, snow_here, store_save,
+  after_ticks, at_next_thaw, crawling, date, figures, go_to_summer, hold, hollow, open_game,
+  open_in, open_saved, open_winter, panel, saved_summer, snow_here, store_save,
 }
 import ./rules/caterpillar { Controls }
 import ./rules/life { Life, Season }
@@ -31,7 +31,7 @@ test "a save that play couldn't have made gives a new life, and the best total s
   tab.reload()
   expect tab.is_visible("Hatch") and not tab.is_visible("Continue from winter 1")
   tab.click("Hatch")
-  expect tab.is_visible("Summer 1 of 7") and panel(tab, "Calendar")[0] == "June 15"
+  expect tab.is_visible("Summer 1 of 7") and date(tab) == "June 15"
   expect snow_here(tab) == 55 and tab.stored(:local, "most growth") == "900"
 }
 
@@ -66,7 +66,7 @@ test "a save that play couldn't have made is ignored when another tab writes it"
   tab.hide()
   tab.show()
   tab.click("Resume")
-  expect panel(tab, "Calendar")[0] == "June 16" and panel(tab, "Leaves") == ["0", "31 in all"]
+  expect date(tab) == "June 16" and panel(tab, "Leaves") == ["0", "31 in all"]
 }
 
 // Each of these has the number in a different place.

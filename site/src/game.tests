@@ -1,9 +1,9 @@
 // Keeping time, pausing, saving and starting over.
-import test_tabs { BrowserTab, css, role, wait }
+import test_tabs { BrowserTab, role, wait }
 import ./helpers {
-  after_ticks, crawling, figures, go_to_summer, hatch, hatching_place, hold, is_paused, leaves,
-  open_saved, open_saved_text, open_winter, panel, saved_summer, snow_here, stored_text,
-  summers_in_place,
+  after_ticks, crawling, date, figures, go_to_summer, hatch, hatching_place, hold, is_muted,
+  is_paused, leaves, open_saved, open_saved_text, open_winter, panel, saved_summer, snow_here,
+  stored_text, summers_in_place,
 }
 import ./rules/life { Season }
 
@@ -27,11 +27,11 @@ test "the calendar and the crawl keep their speed at any screen's frame rate" {
   tab.click("Wake on June 15")
   tab.key_down("up")
   wait(1950ms)
-  expect panel(tab, "Calendar")[0] == "June 16"
+  expect date(tab) == "June 16"
   wait(50ms)
   tab.key_up("up")
   wait(50ms)
-  expect panel(tab, "Calendar")[0] == "June 17"
+  expect date(tab) == "June 17"
 
   // A frame may straddle the key's press or its release.
   expect least <= snow_here(tab) <= most
@@ -41,7 +41,7 @@ test "a stall doesn't use up the summer" {
   tab = hatch()
   tab.set_frame_rate(1)
   wait(10s)
-  expect panel(tab, "Calendar")[0] == "June 17"
+  expect date(tab) == "June 17"
 }
 
 test "the calendar stands still while the game is paused" {
@@ -57,10 +57,10 @@ test "the calendar stands still while the game is paused" {
   }
 
   wait(3s)
-  expect tab.is_visible(role(:dialog, "Paused")) and panel(tab, "Calendar")[0] == "June 15"
+  expect tab.is_visible(role(:dialog, "Paused")) and date(tab) == "June 15"
   tab.click("Resume")
   wait(2500ms)
-  expect panel(tab, "Calendar")[0] == "June 17"
+  expect date(tab) == "June 17"
 }
 
 test "a key that's let go during a pause doesn't stick, and the keys work afterward" {
@@ -113,24 +113,24 @@ test "starting over from a pause asks first too" {
   tab.click("Start over")
   tab.click("Hatch again")
   wait(1500ms)
-  expect tab.is_visible("Summer 1 of 7") and panel(tab, "Calendar")[0] == "June 16"
+  expect tab.is_visible("Summer 1 of 7") and date(tab) == "June 16"
 }
 
 test "a checkpoint that can't be read gives a new life" {
   tab = open_saved_text(`{"seed": -1, "seasons": 3}`)
   tab.click("Hatch")
-  expect panel(tab, "Calendar")[0] == "June 15"
+  expect date(tab) == "June 15"
 }
 
 test "muting is remembered" {
   tab = hatch()
-  expect tab.attribute("Mute", "aria-pressed") == "false"
+  expect not is_muted(tab)
   tab.click("Mute")
   tab.reload()
   tab.click("Hatch")
-  expect tab.attribute("Mute", "aria-pressed") == "true"
+  expect is_muted(tab)
   tab.press("m")
-  expect tab.attribute("Mute", "aria-pressed") == "false"
+  expect not is_muted(tab)
 }
 
 test "Space that's still held from a roll doesn't skip the winter, but a fresh press does" {
@@ -160,7 +160,7 @@ test "Escape pauses even if it's held long enough to repeat" {
   tab.key_repeat("escape")
   tab.key_up("escape")
   wait(3s)
-  expect panel(tab, "Calendar")[0] == "June 15"
+  expect date(tab) == "June 15"
 }
 
 // The wait keeps the next click from counting as the second half of a double one.
@@ -169,9 +169,7 @@ fn click_pause_or_resume(tab: BrowserTab) {
   wait(600ms)
 }
 
-fn switches(tab: BrowserTab) -> (Bool, Text?) {
-  (is_paused(tab), tab.attribute(css("[aria-label=Mute]"), "aria-pressed"))
-}
+fn switches(tab: BrowserTab) -> (Bool, Bool) { (is_paused(tab), is_muted(tab)) }
 
 test "a key that's held counts as one press, even if the game is paused or resumed meanwhile" {
   set_time_limit(120s)

@@ -1,17 +1,13 @@
 // Growth, bitter leaves and moults, as the panels and cards show them.
-import test_tabs { BrowserTab, becomes_true, css }
+import test_tabs { BrowserTab, css }
 import ./helpers {
   at_frost, crawling, figures, hatch, hatching_place, open_saved_text, open_summer, open_winter,
-  panel, saved_summer, stored_save, summers_in_place, wait_for_winter,
+  panel, saved_summer, stored_save, summers_in_place, wait_for_date, wait_for_winter,
 }
 import ./rules/life { Life }
 import ./rules/tundra { Tundra }
 
 with test_tabs
-
-fn wait_for(tab: BrowserTab, date: Str) {
-  expect becomes_true(80s, () => panel(tab, "Calendar")[0] == date)
-}
 
 fn moult_news(tab: BrowserTab) -> List<Text> { tab.texts(css(".moult")) }
 
@@ -20,13 +16,13 @@ test "a straight crawl through the first summer gives 26 growth from 7 leaves" {
   tab = hatch()
   tab.key_down("up")
   expect panel(tab, "Growth") == ["0", "0 in all"]
-  for (date, leaves, growth, worth) in [
+  for (day, leaves, growth, worth) in [
     ("June 30", 4, 20, 5),
     ("July 1", 4, 20, 2),
     ("July 20", 7, 26, 2),
     ("July 21", 7, 26, 1),
   ] {
-    wait_for(tab, date)
+    wait_for_date(tab, day)
     expect panel(tab, "Leaves") == ["{leaves}", "{leaves} in all"]
     expect panel(tab, "Growth") == ["{growth}", "{growth} in all"]
     expect tab.is_visible("A sweet leaf gives {worth}")

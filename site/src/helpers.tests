@@ -52,7 +52,15 @@ pub fn hold(tab: BrowserTab, key: Str, time: Duration) {
 pub fn panel(tab: BrowserTab, name: Str) -> List<Text> { tab.texts(css("[aria-label={name}] p")) }
 
 pub fn date(tab: BrowserTab) -> Text { panel(tab, "Calendar")[0] }
-pub fn is_curled(tab: BrowserTab) -> Bool { tab.attribute(css(".curl"), "aria-pressed") == "true" }
+
+fn is_pressed(tab: BrowserTab, button: Str) -> Bool {
+  state = tab.attribute(button, "aria-pressed")
+  expect state == "true" or state == "false"
+  state == "true"
+}
+
+pub fn is_curled(tab: BrowserTab) -> Bool { is_pressed(tab, css(".curl")) }
+pub fn is_muted(tab: BrowserTab) -> Bool { is_pressed(tab, "Mute") }
 
 pub fn first_number(text: Str) -> Int {
   text.words().list().filter_map(word => word.to_int()).first() else panic("there's no number")
@@ -67,6 +75,15 @@ pub fn color_near_middle(tab: BrowserTab, x: F64, y: F64) -> TestColor {
   tab.color_at(role(:img, stage), 220.0 + x, 220.0 + y)
 }
 
+// Whether the caterpillar's brown is this many pixels east of the middle.
+pub fn is_body_at(tab: BrowserTab, x: F64) -> Bool {
+  color = color_near_middle(tab, x, 0.0)
+  color.r < 110 and color.g < 70 and color.b < 60
+}
+
+// The plain segment behind its neck is this many pixels from its head, which is 6 map units.
+pub const neck = 4.5
+
 pub fn color_on_map(tab: BrowserTab, place: Vector) -> TestColor {
   map = role(:img, "A map of the island, where deeper drifts are whiter")
   pixel = place * (tab.bounding_box(map).width / 4200.0)
@@ -75,6 +92,10 @@ pub fn color_on_map(tab: BrowserTab, place: Vector) -> TestColor {
 
 // The figures on the card that's showing.
 pub fn figures(tab: BrowserTab) -> List<Text> { tab.texts(css(".sheet dd")) }
+
+pub fn wait_for_date(tab: BrowserTab, wanted: Str) {
+  expect becomes_true(80s, () => date(tab) == wanted)
+}
 
 pub fn wait_for_frost(tab: BrowserTab) {
   expect becomes_true(80s, () => tab.count(css(".hud")) == 0)

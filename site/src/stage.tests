@@ -1,8 +1,8 @@
 // What the canvas shows, and the gestures that are made on it.
-import test_tabs { BrowserTab, TestColor, css, open_blank_tab, role, wait }
+import test_tabs { BrowserTab, TestColor, css, role, wait }
 import ./helpers {
-  after_ticks, color_near_middle, color_on_map, crawling, hatch, hatching_place, hold, leaves,
-  open_summer, resting, saved_summer, snow_here,
+  after_ticks, color_near_middle, color_on_map, crawling, hatch, hatch_by_touch, hatching_place,
+  hold, is_curled, leaves, open_summer, resting, saved_summer, snow_here,
 }
 import ./rules/life { Life }
 import ./rules/tundra { Tundra }
@@ -76,12 +76,7 @@ test "Space rolls it down into deeper snow, even when a button has the focus" {
 }
 
 test "a finger leads it, until the touch is interrupted" {
-  tab = open_blank_tab()
-  tab.add_touch_screen()
-  tab.resize(440, 440)
-  tab.set_frame_rate(4)
-  tab.visit("/")
-  tab.tap("Hatch")
+  tab = hatch_by_touch(width: 440, height: 440)
   wait(2s)
   tab.finger_down(role(:img, helpers.stage), 400.0, 220.0)
   wait(3s)
@@ -129,10 +124,10 @@ test "it stays curled until the last finger leaves the curl button" {
   tab.finger_down("Hold to curl", 60.0, 15.0, finger: 2)
   tab.finger_up(finger: first)
   wait(1s)
-  expect tab.attribute("Hold to curl", "aria-pressed") == "true"
+  expect is_curled(tab)
   tab.finger_up(finger: last)
   wait(1s)
-  expect tab.attribute("Hold to curl", "aria-pressed") == "false"
+  expect not is_curled(tab)
 }
 
 test "random clicks and keys break nothing" {

@@ -1,8 +1,9 @@
 // Taking back a roll, in the page. At four frames a second, each frame is a quarter of a day.
-import test_tabs { BrowserTab, becomes_true, css, wait }
+import test_tabs { BrowserTab, css, wait }
 import ./helpers {
-  after_ticks, color_near_middle, date, degrees, expect_straight_crawl_to_be_saved, figures, hatch,
-  hatch_by_touch, hold, is_curled, leaves, open_in, panel, resting, snow_here, wait_for_winter,
+  after_ticks, date, degrees, expect_straight_crawl_to_be_saved, figures, hatch, hatch_by_touch,
+  hold, is_body_at, is_curled, leaves, neck, open_in, panel, resting, snow_here, wait_for_date,
+  wait_for_winter,
 }
 import ./rules/life { Life }
 import ./rules/tundra { Tundra }
@@ -10,12 +11,6 @@ import ./rules/tundra { Tundra }
 with test_tabs
 
 fn is_offered(tab: BrowserTab) -> Bool { tab.count(css(".take-back")) == 1 }
-
-// This looks for the dark segment behind its neck.
-fn is_seen_in_middle(tab: BrowserTab) -> Bool {
-  neck = color_near_middle(tab, -4.5, 0.0)
-  neck.r < 110 and neck.g < 70 and neck.b < 60
-}
 
 // Presses B, and returns whether the panels changed.
 fn b_does_something(tab: BrowserTab) -> Bool {
@@ -119,7 +114,7 @@ test "a take-back to the thaw shows the caterpillar, and not the winter's blizza
   hold(tab, "space", 1s)
   tab.press("b")
   wait(250ms)
-  expect date(tab) == "June 15" and is_seen_in_middle(tab)
+  expect date(tab) == "June 15" and is_body_at(tab, -neck)
 }
 
 test "a summer whose roll is taken back ends as if it had never curled up" {
@@ -177,7 +172,7 @@ test "an unused take-back isn't carried over, and a reload gives the summer its 
 test "the frost ends the offer, even for a ball" {
   set_time_limit(180s)
   tab = hatch()
-  expect becomes_true(80s, () => date(tab) == "August 8")
+  wait_for_date(tab, "August 8")
   tab.key_down("space")
   wait(1s)
   expect is_offered(tab)
@@ -234,5 +229,5 @@ test "the picture cuts straight back, so that a finger that's leading it isn't m
   hold(tab, "space", 3s)
   tab.press("b")
   wait(250ms)
-  expect is_seen_in_middle(tab)
+  expect is_body_at(tab, -neck)
 }

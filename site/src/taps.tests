@@ -1,10 +1,8 @@
 // Tapping a button while other fingers are down.
-import test_tabs { BrowserTab, css, role, wait }
-import ./helpers { degrees, hatch_by_touch, is_paused, leaves, panel, stage, tap_with }
+import test_tabs { css, role, wait }
+import ./helpers { date, degrees, hatch_by_touch, is_muted, is_paused, leaves, stage, tap_with }
 
 with test_tabs
-
-fn is_muted(tab: BrowserTab) -> Bool { tab.attribute("Mute", "aria-pressed") == "true" }
 
 test "Mute and Pause answer a tap while another finger leads the caterpillar" {
   set_time_limit(120s)
@@ -20,7 +18,7 @@ test "Mute and Pause answer a tap while another finger leads the caterpillar" {
   expect is_paused(tab)
   tab.finger_up()
   wait(2s)
-  expect is_paused(tab) and panel(tab, "Calendar")[0] == "June 20"
+  expect is_paused(tab) and date(tab) == "June 20"
 }
 
 // What each finger does, in order. The first taps a button, and the second is somewhere else.

@@ -1,8 +1,8 @@
 // How sweet, bitter and eaten leaves look, on the ground and on the map.
 import test_tabs { BrowserTab, TestColor, wait }
 import ../helpers {
-  color_near_middle, color_on_map, figures, go_to_summer, hold, open_ending, open_saved,
-  open_summer, panel, saved_summer, wait_for_winter,
+  color_near_middle, color_on_map, date, figures, go_to_summer, hold, leaves, open_ending,
+  open_saved, open_summer, panel, saved_summer, wait_for_winter,
 }
 
 with test_tabs
@@ -37,13 +37,13 @@ test "a sweet leaf changes its look on July 1 and July 21, and a bitter one neve
   set_time_limit(180s)
   tab = open_saved([ate_aside])
   wake_on_ridge(tab)
-  for (date, taste) in [
+  for (day, taste) in [
     ("June 30", Taste.young),
     ("July 1", Taste.full_grown),
     ("July 20", Taste.full_grown),
     ("July 21", Taste.fading),
   ] {
-    while panel(tab, "Calendar")[0] != date { wait(1s) }
+    while date(tab) != day { wait(1s) }
     expect look_of(tab, aside) == :bitter and look_of(tab, ahead) == taste
   }
 }
@@ -52,7 +52,7 @@ test "a reload takes back a summer's bites, and a summer uneaten makes a leaf sw
   set_time_limit(180s)
   tab = open_saved([ate_aside])
   wake_on_ridge(tab)
-  while panel(tab, "Leaves")[0] == "0" { hold(tab, "up", 250ms) }
+  while leaves(tab) == 0 { hold(tab, "up", 250ms) }
   expect panel(tab, "Growth") == ["5", "10 in all"]
   tab.reload()
   wake_on_ridge(tab)
@@ -121,7 +121,7 @@ test "a bite shows what it gave for a moment, in a tint of its leaf's color" {
 
 test "the map tells sweet, bitter and eaten leaves apart" {
   set_time_limit(180s)
-  leaves = Tundra(7).leaves
+  places = Tundra(7).leaves.map(leaf => leaf.place)
 
   // The first 100 leaves are on other willows. Once it's eaten, a bitter leaf looks like any other.
   before = List.filled_by(100, id => id) + (if each(false, true) { [ahead] } else { [] })
@@ -129,7 +129,7 @@ test "the map tells sweet, bitter and eaten leaves apart" {
   wake_on_ridge(tab)
   hold(tab, "up", 4s)
   wait(500ms)
-  expect color_on_map(tab, leaves[150].place) == TestColor { r: 63, g: 174, b: 42, a: 255 }
-  expect color_on_map(tab, leaves[50].place) == TestColor { r: 194, g: 60, b: 240, a: 255 }
-  expect color_on_map(tab, leaves[ahead].place) == TestColor { r: 20, g: 22, b: 28, a: 255 }
+  expect color_on_map(tab, places[150]) == TestColor { r: 63, g: 174, b: 42, a: 255 }
+  expect color_on_map(tab, places[50]) == TestColor { r: 194, g: 60, b: 240, a: 255 }
+  expect color_on_map(tab, places[ahead]) == TestColor { r: 20, g: 22, b: 28, a: 255 }
 }
