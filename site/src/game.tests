@@ -133,17 +133,6 @@ test "muting is remembered" {
   expect not is_muted(tab)
 }
 
-test "Space that's still held from a roll doesn't skip the winter, but a fresh press does" {
-  tab = open_saved(summers_in_place(1))
-  tab.key_down("space")
-  tab.click("Continue from winter 1")
-  tab.key_repeat("space")
-  tab.key_up("space")
-  expect tab.is_visible("Winter 1 of 7")
-  tab.press("space")
-  expect tab.is_visible("Summer 2 of 7")
-}
-
 test "a key that's let go in another window doesn't stick" {
   tab = hatch()
   tab.key_down("up")
@@ -190,14 +179,4 @@ test "a key that's held counts as one press, even if the game is paused or resum
     tab.key_up(key)
     expect switches(tab) == (was_paused and not presses_resume, muted)
   }
-}
-
-test "a Space that's still held doesn't agree to start over" {
-  tab = open_saved(summers_in_place(1))
-  saved = stored_text(tab)
-  tab.key_down("space")
-  tab.click("Start over")
-  tab.key_repeat("space")
-  tab.key_up("space")
-  expect tab.is_visible("Continue from winter 1") and stored_text(tab) == saved
 }

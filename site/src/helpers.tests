@@ -84,6 +84,8 @@ pub fn is_body_at(tab: BrowserTab, x: F64) -> Bool {
 // The plain segment behind its neck is this many pixels from its head, which is 6 map units.
 pub const neck = 4.5
 
+pub const map_mark = TestColor { r: 255, g: 106, b: 31, a: 255 }
+
 pub fn color_on_map(tab: BrowserTab, place: Vector) -> TestColor {
   map = role(:img, "A map of the island, where deeper drifts are whiter")
   pixel = place * (tab.bounding_box(map).width / 4200.0)

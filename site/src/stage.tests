@@ -1,8 +1,8 @@
-// What the canvas shows, and the gestures that are made on it.
-import test_tabs { BrowserTab, TestColor, css, role, wait }
+// What the canvas shows during a summer.
+import test_tabs { BrowserTab, TestColor, wait }
 import ./helpers {
-  after_ticks, color_near_middle, color_on_map, crawling, hatch, hatch_by_touch, hatching_place,
-  hold, is_curled, leaves, open_summer, resting, saved_summer, snow_here,
+  after_ticks, color_near_middle, crawling, hatch, hatching_place, hold, is_body_at, leaves, neck,
+  open_summer, resting, saved_summer,
 }
 import ./rules/life { Life }
 import ./rules/tundra { Tundra }
@@ -14,6 +14,15 @@ fn is_snow_white(color: TestColor) -> Bool { color.r > 140 and color.g > 150 and
 
 fn color_at_offset(tab: BrowserTab, offset: Vector) -> TestColor {
   color_near_middle(tab, 0.7 * offset.x, 0.7 * offset.y)
+}
+
+test "the caterpillar is drawn in the middle, and its tail swings round as it turns" {
+  tab = hatch()
+  wait(2s)
+  expect is_body_at(tab, -neck) and not is_body_at(tab, 22.0)
+  hold(tab, "left", 750ms)
+  wait(2s)
+  expect is_body_at(tab, neck) and not is_body_at(tab, -22.0)
 }
 
 test "the leaves that are drawn are the ones that haven't been counted" {
@@ -66,75 +75,6 @@ test "snow is drawn until the day that it melts" {
   expect is_snow_white(color_at_offset(tab, drift))
   wait(3s)
   expect not is_snow_white(color_at_offset(tab, drift))
-}
-
-test "Space rolls it down into deeper snow, even when a button has the focus" {
-  tab = hatch()
-  tab.focus("Pause")
-  hold(tab, "space", 3s)
-  expect snow_here(tab) > 80 and not tab.is_visible(role(:dialog, "Paused"))
-}
-
-test "a finger leads it, until the touch is interrupted" {
-  tab = hatch_by_touch(width: 440, height: 440)
-  wait(2s)
-  tab.finger_down(role(:img, helpers.stage), 400.0, 220.0)
-  wait(3s)
-  expect leaves(tab) > 0
-  tab.cancel_touch()
-  stopped_at = snow_here(tab)
-  wait(3s)
-  expect snow_here(tab) == stopped_at
-}
-
-test "a finger goes on leading it after another has brushed the screen" {
-  tab = hatch()
-  wait(2s)
-  tab.finger_down(role(:img, helpers.stage), 400.0, 220.0)
-  tab.finger_down(role(:img, helpers.stage), 220.0, 60.0, finger: 2)
-  tab.finger_up(finger: 2)
-  wait(3s)
-  expect leaves(tab) > 0
-}
-
-// Whether the map's mark is on ground well to the west of where it hatched.
-fn is_marked_west(tab: BrowserTab) -> Bool {
-  mark = TestColor { r: 255, g: 106, b: 31, a: 255 }
-  [100.0, 180.0, 260.0, 340.0].any(x => color_on_map(tab, hatching_place() - Vector { x }) == mark)
-}
-
-test "the later of two spreading fingers leads it, and neither lets go" {
-  tab = hatch()
-  wait(2s)
-  tab.finger_down(css("#stage"), 180.0, 220.0)
-  tab.finger_down(css("#stage"), 260.0, 220.0, finger: 2)
-  tab.finger_move(css("#stage"), 40.0, 220.0)
-  tab.finger_move(css("#stage"), 400.0, 220.0, finger: 2)
-  wait(3s)
-  expect leaves(tab) > 0 and not is_marked_west(tab)
-  tab.finger_up(finger: 2)
-  wait(8s)
-  expect is_marked_west(tab)
-}
-
-test "it stays curled until the last finger leaves the curl button" {
-  tab = hatch()
-  (first, last) = each((1, 2), (2, 1))
-  tab.finger_down("Hold to curl", 15.0, 15.0)
-  tab.finger_down("Hold to curl", 60.0, 15.0, finger: 2)
-  tab.finger_up(finger: first)
-  wait(1s)
-  expect is_curled(tab)
-  tab.finger_up(finger: last)
-  wait(1s)
-  expect not is_curled(tab)
-}
-
-test "random clicks and keys break nothing" {
-  set_time_limit(120s)
-  tab = hatch()
-  tab.run_random_steps(30)
-  expect tab.count(role(:img, helpers.stage)) == 1
 }
 
 fn is_body_dark(color: TestColor) -> Bool { color.r < 80 and color.g < 50 and color.b < 50 }

@@ -1,22 +1,22 @@
-// How sweet, bitter and eaten leaves look, on the ground and on the map.
+// How sweet, bitter and eaten leaves look on the ground.
 import test_tabs { BrowserTab, TestColor, wait }
 import ../helpers {
-  color_near_middle, color_on_map, date, figures, go_to_summer, hold, leaves, open_ending,
-  open_saved, open_summer, panel, saved_summer, wait_for_winter,
+  color_near_middle, date, figures, go_to_summer, hold, leaves, open_ending, open_saved,
+  open_summer, panel, saved_summer, wait_for_winter,
 }
 
 with test_tabs
 
 // This is just west of a willow, on bare ground. A crawl to the east reaches one leaf first, and
 // passes by its neighbor.
-const ridge = Vector { x: 2560.0, y: 1446.0 }
-const ahead = 210
+pub const ridge = Vector { x: 2560.0, y: 1446.0 }
+pub const ahead = 210
 const aside = 211
 
 const ate_aside = saved_summer(place: ridge, leaves: 1, growth: 5, eaten: [aside])
 
 // The camera takes a moment to settle, and a winter's blizzard to clear.
-fn wake_on_ridge(tab: BrowserTab, winter: Int = 1) {
+pub fn wake_on_ridge(tab: BrowserTab, winter: Int = 1) {
   go_to_summer(tab, winter: winter, thaw: "June 1")
   wait(4s)
 }
@@ -105,7 +105,7 @@ test "a bite shows what it gave for a moment, in a tint of its leaf's color" {
     (aside, "1", TestColor { r: 195, g: 168, b: 215, a: 255 }),
   )
 
-  // It wakes within reach of one leaf, and a pause holds the bite still while the camera settles.
+  // It wakes within reach of one leaf, and a pause keeps the bite's number from fading.
   offset = Vector { x: 20.0 }
   place = Tundra(7).leaves[aside].place - offset
   before = saved_summer(place: place, leaves: 1, growth: 5, eaten: [eaten_before])
@@ -117,19 +117,4 @@ test "a bite shows what it gave for a moment, in a tint of its leaf's color" {
   tab.click("Resume")
   wait(1s)
   expect not shows_above(tab, offset, tint)
-}
-
-test "the map tells sweet, bitter and eaten leaves apart" {
-  set_time_limit(180s)
-  places = Tundra(7).leaves.map(leaf => leaf.place)
-
-  // The first 100 leaves are on other willows. Once it's eaten, a bitter leaf looks like any other.
-  before = List.filled_by(100, id => id) + (if each(false, true) { [ahead] } else { [] })
-  tab = open_saved([saved_summer(place: ridge, leaves: before.size, growth: 200, eaten: before)])
-  wake_on_ridge(tab)
-  hold(tab, "up", 4s)
-  wait(500ms)
-  expect color_on_map(tab, places[150]) == TestColor { r: 63, g: 174, b: 42, a: 255 }
-  expect color_on_map(tab, places[50]) == TestColor { r: 194, g: 60, b: 240, a: 255 }
-  expect color_on_map(tab, places[ahead]) == TestColor { r: 20, g: 22, b: 28, a: 255 }
 }
