@@ -2,9 +2,9 @@
 import test_tabs { BrowserTab, TestColor, css, wait }
 import ./game { Phase }
 import ./helpers {
-  at_next_thaw, color_near_middle, crawling, date, figures, hatch, open_ending, open_game, open_in,
-  open_saved, open_winter, panel, resting, store_save, stored_save, stored_text, summers_in_place,
-  wait_for_frost, wait_for_winter,
+  at_next_thaw, color_near_middle, crawling, date, figures, go_to_summer, hatch, hold, leaves,
+  open_ending, open_game, open_in, open_saved, open_winter, panel, resting, store_save, stored_save,
+  stored_text, summers_in_place, wait_for_frost, wait_for_winter,
 }
 import ./rules/calendar
 
@@ -40,6 +40,19 @@ test "a frost on a new island saves that island and the trail, and a reload wake
     == ["{expected.total_leaves()}", "{expected.total_growth()}", "{expected.snow_here()} cm", thaw]
   tab.click("Wake on {thaw}")
   expect date(tab) == thaw
+}
+
+test "a reload in the middle of a summer goes back to the checkpoint" {
+  tab = open_winter(summers_in_place(1))
+  expect figures(tab) == ["31", "62", "55 cm", "June 15"]
+  expect tab.is_visible("Your next summer will last 56 days, of a possible 70.")
+  tab.click("Wake on June 15")
+  wait(2s)
+  hold(tab, "up", 3s)
+  expect panel(tab, "Leaves")[1] == "{31 + leaves(tab)} in all" and leaves(tab) > 0
+  tab.reload()
+  go_to_summer(tab)
+  expect panel(tab, "Leaves") == ["0", "31 in all"]
 }
 
 test "a new island looks the same before and after a reload" {

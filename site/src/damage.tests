@@ -4,7 +4,7 @@ import test_tabs { css, wait }
 import ./checkpoint { Checkpoint, read_checkpoint }
 import ./helpers {
   after_ticks, at_next_thaw, crawling, date, figures, go_to_summer, hold, hollow, open_game,
-  open_in, open_saved, open_winter, panel, saved_summer, snow_here, store_save,
+  open_in, open_saved, open_saved_text, open_winter, panel, saved_summer, snow_here, store_save,
 }
 import ./rules/caterpillar { Controls }
 import ./rules/life { Life, Season }
@@ -33,6 +33,12 @@ test "a save that play couldn't have made gives a new life, and the best total s
   tab.click("Hatch")
   expect tab.is_visible("Summer 1 of 7") and date(tab) == "June 15"
   expect snow_here(tab) == 55 and tab.stored(:local, "most growth") == "900"
+}
+
+test "a checkpoint that can't be read gives a new life" with test_tabs {
+  tab = open_saved_text(`{"seed": -1, "seasons": 3}`)
+  tab.click("Hatch")
+  expect date(tab) == "June 15"
 }
 
 test "a summer that ate every leaf on the island loads" with test_tabs {

@@ -1,9 +1,8 @@
 // Keeping time, pausing, saving and starting over.
-import test_tabs { BrowserTab, role, wait }
+import test_tabs { wait }
 import ./helpers {
-  after_ticks, crawling, date, figures, go_to_summer, hatch, hatching_place, hold, is_muted,
-  is_paused, leaves, open_saved, open_saved_text, open_winter, panel, saved_summer, snow_here,
-  stored_text, summers_in_place,
+  after_ticks, crawling, date, go_to_summer, hatch, hatching_place, hold, is_muted, open_saved,
+  open_winter, panel, saved_summer, snow_here, stored_text, summers_in_place,
 }
 import ./rules/life { Season }
 
@@ -44,50 +43,6 @@ test "a stall doesn't use up the summer" {
   expect date(tab) == "June 17"
 }
 
-test "the calendar stands still while the game is paused" {
-  set_time_limit(120s)
-  tab = hatch()
-  match each("button", "p", "escape", "hide") {
-    "button" => tab.click("Pause")
-    "hide" => {
-      tab.hide()
-      tab.show()
-    }
-    key => tab.press(key)
-  }
-
-  wait(3s)
-  expect tab.is_visible(role(:dialog, "Paused")) and date(tab) == "June 15"
-  tab.click("Resume")
-  wait(2500ms)
-  expect date(tab) == "June 17"
-}
-
-test "a key that's let go during a pause doesn't stick, and the keys work afterward" {
-  tab = hatch()
-  tab.key_down("up")
-  tab.press("p")
-  tab.key_up("up")
-  tab.press("escape")
-  wait(3s)
-  expect snow_here(tab) == 55 and leaves(tab) == 0
-  hold(tab, "up", 3s)
-  expect leaves(tab) > 0
-}
-
-test "a reload in the middle of a summer goes back to the checkpoint" {
-  tab = open_winter(summers_in_place(1))
-  expect figures(tab) == ["31", "62", "55 cm", "June 15"]
-  expect tab.is_visible("Your next summer will last 56 days, of a possible 70.")
-  tab.click("Wake on June 15")
-  wait(2s)
-  hold(tab, "up", 3s)
-  expect panel(tab, "Leaves")[1] == "{31 + leaves(tab)} in all" and leaves(tab) > 0
-  tab.reload()
-  go_to_summer(tab)
-  expect panel(tab, "Leaves") == ["0", "31 in all"]
-}
-
 test "starting over asks first" {
   tab = open_saved(summers_in_place(1))
   tab.click("Start over")
@@ -116,12 +71,6 @@ test "starting over from a pause asks first too" {
   expect tab.is_visible("Summer 1 of 7") and date(tab) == "June 16"
 }
 
-test "a checkpoint that can't be read gives a new life" {
-  tab = open_saved_text(`{"seed": -1, "seasons": 3}`)
-  tab.click("Hatch")
-  expect date(tab) == "June 15"
-}
-
 test "muting is remembered" {
   tab = hatch()
   expect not is_muted(tab)
@@ -131,52 +80,4 @@ test "muting is remembered" {
   expect is_muted(tab)
   tab.press("m")
   expect not is_muted(tab)
-}
-
-test "a key that's let go in another window doesn't stick" {
-  tab = hatch()
-  tab.key_down("up")
-  tab.hide()
-  tab.show()
-  tab.click("Resume")
-  wait(4s)
-  expect snow_here(tab) == 55 and leaves(tab) == 0
-}
-
-test "Escape pauses even if it's held long enough to repeat" {
-  tab = hatch()
-  tab.key_down("escape")
-  tab.key_repeat("escape")
-  tab.key_up("escape")
-  wait(3s)
-  expect date(tab) == "June 15"
-}
-
-// The wait keeps the next click from counting as the second half of a double one.
-fn click_pause_or_resume(tab: BrowserTab) {
-  tab.click(if is_paused(tab) { "Resume" } else { "Pause" })
-  wait(600ms)
-}
-
-fn switches(tab: BrowserTab) -> (Bool, Bool) { (is_paused(tab), is_muted(tab)) }
-
-test "a key that's held counts as one press, even if the game is paused or resumed meanwhile" {
-  set_time_limit(120s)
-  tab = hatch()
-  key = each("escape", "p", "m", "space", "enter")
-  for (starts_paused, clicks) in [(false, false), (false, true), (true, false), (true, true)] {
-    if is_paused(tab) != starts_paused { click_pause_or_resume(tab) }
-    tab.key_down(key)
-    if clicks { click_pause_or_resume(tab) }
-    (was_paused, muted) = switches(tab)
-    for _ in 0..3 {
-      tab.key_repeat(key)
-      expect switches(tab) == (was_paused, muted)
-    }
-
-    // A fresh press of Space works a button as it's let go.
-    presses_resume = key == "space" and starts_paused and not clicks
-    tab.key_up(key)
-    expect switches(tab) == (was_paused and not presses_resume, muted)
-  }
 }

@@ -1,11 +1,91 @@
-// A pause changes nothing about the summer. At four frames a second, a frame is a quarter of a day.
-import test_tabs { BrowserTab, css, wait }
+// Pausing and leaving the window, and what each does to the keys and fingers that are down. At four
+// frames a second, a frame is a quarter of a day.
+import test_tabs { BrowserTab, css, role, wait }
 import ./helpers {
-  date, degrees, expect_straight_crawl_to_be_saved, figures, hatch, hatch_by_touch, is_curled,
-  is_paused, snow_here, stored_text, tap_with, wait_for_winter,
+  date, degrees, expect_straight_crawl_to_be_saved, figures, hatch, hatch_by_touch, hold, is_curled,
+  is_muted, is_paused, leaves, snow_here, stored_text, tap_with, wait_for_winter,
 }
 
 with test_tabs
+
+test "the calendar stands still while the game is paused" {
+  set_time_limit(120s)
+  tab = hatch()
+  match each("button", "p", "escape", "hide") {
+    "button" => tab.click("Pause")
+    "hide" => {
+      tab.hide()
+      tab.show()
+    }
+    key => tab.press(key)
+  }
+
+  wait(3s)
+  expect tab.is_visible(role(:dialog, "Paused")) and date(tab) == "June 15"
+  tab.click("Resume")
+  wait(2500ms)
+  expect date(tab) == "June 17"
+}
+
+test "Escape pauses even if it's held long enough to repeat" {
+  tab = hatch()
+  tab.key_down("escape")
+  tab.key_repeat("escape")
+  tab.key_up("escape")
+  wait(3s)
+  expect date(tab) == "June 15"
+}
+
+// The wait keeps the next click from counting as the second half of a double one.
+fn click_pause_or_resume(tab: BrowserTab) {
+  tab.click(if is_paused(tab) { "Resume" } else { "Pause" })
+  wait(600ms)
+}
+
+fn switches(tab: BrowserTab) -> (Bool, Bool) { (is_paused(tab), is_muted(tab)) }
+
+test "a key that's held counts as one press, even if the game is paused or resumed meanwhile" {
+  set_time_limit(120s)
+  tab = hatch()
+  key = each("escape", "p", "m", "space", "enter")
+  for (starts_paused, clicks) in [(false, false), (false, true), (true, false), (true, true)] {
+    if is_paused(tab) != starts_paused { click_pause_or_resume(tab) }
+    tab.key_down(key)
+    if clicks { click_pause_or_resume(tab) }
+    (was_paused, muted) = switches(tab)
+    for _ in 0..3 {
+      tab.key_repeat(key)
+      expect switches(tab) == (was_paused, muted)
+    }
+
+    // A fresh press of Space works a button as it's let go.
+    presses_resume = key == "space" and starts_paused and not clicks
+    tab.key_up(key)
+    expect switches(tab) == (was_paused and not presses_resume, muted)
+  }
+}
+
+test "a key that's let go during a pause doesn't stick, and the keys work afterward" {
+  tab = hatch()
+  tab.key_down("up")
+  tab.press("p")
+  tab.key_up("up")
+  tab.press("escape")
+  wait(3s)
+  expect snow_here(tab) == 55 and leaves(tab) == 0
+  hold(tab, "up", 3s)
+  expect leaves(tab) > 0
+}
+
+test "a key that's let go in another window doesn't stick" {
+  tab = hatch()
+  tab.key_down("up")
+  tab.hide()
+  tab.show()
+  tab.click("Resume")
+  wait(4s)
+  expect snow_here(tab) == 55 and leaves(tab) == 0
+}
 
 // Space is down all the while, and repeats as a keyboard's does.
 fn wait_repeating(tab: BrowserTab, frames: Int, is_ball: Bool) {
@@ -98,6 +178,25 @@ test "Space that a take-back let go of stays let go through a pause" {
   tab.key_up("space")
   tab.key_down("space")
   wait_repeating(tab, 1, true)
+}
+
+test "a curl key stays let go through a pause, and when another is pressed anew" {
+  set_time_limit(120s)
+  tab = hatch()
+  tab.key_down("space")
+  wait(1s)
+  for key in ["p", "escape", "b", "s", "p", "escape"] { tab.press(key) }
+  tab.key_repeat("space")
+  wait(500ms)
+  expect date(tab) == "June 15" and not is_curled(tab)
+
+  // A key that's pressed during a pause is pressed anew.
+  tab.press("p")
+  tab.key_down("down")
+  tab.click("Resume")
+  tab.key_repeat("down")
+  wait(500ms)
+  expect is_curled(tab)
 }
 
 test "a crawl that's held through a pause makes the same summer as one with no pause" {

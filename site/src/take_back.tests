@@ -41,25 +41,6 @@ test "B takes back a roll from the first moment, and a key that's still down cou
   expect snow_here(tab) > 110
 }
 
-test "a curl key stays let go through a pause, and when another is pressed anew" {
-  set_time_limit(120s)
-  tab = hatch()
-  tab.key_down("space")
-  wait(1s)
-  for key in ["p", "escape", "b", "s", "p", "escape"] { tab.press(key) }
-  tab.key_repeat("space")
-  wait(500ms)
-  expect date(tab) == "June 15" and not is_curled(tab)
-
-  // A key that's pressed during a pause is pressed anew.
-  tab.press("p")
-  tab.key_down("down")
-  tab.click("Resume")
-  tab.key_repeat("down")
-  wait(500ms)
-  expect is_curled(tab)
-}
-
 test "a key that's held to crawl goes on working after a take-back" {
   tab = hatch()
   tab.key_down("up")
