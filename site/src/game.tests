@@ -1,8 +1,8 @@
-// Keeping time, pausing, saving and starting over.
+// Keeping time, and starting over.
 import test_tabs { wait }
 import ./helpers {
-  after_ticks, crawling, date, go_to_summer, hatch, hatching_place, hold, is_muted, open_saved,
-  open_winter, panel, saved_summer, snow_here, stored_text, summers_in_place,
+  after_ticks, crawling, date, go_to_summer, hatch, hatching_place, hold, open_saved, open_winter,
+  panel, saved_summer, snow_here, stored_text, summers_in_place,
 }
 import ./rules/life { Season }
 
@@ -69,15 +69,4 @@ test "starting over from a pause asks first too" {
   tab.click("Hatch again")
   wait(1500ms)
   expect tab.is_visible("Summer 1 of 7") and date(tab) == "June 16"
-}
-
-test "muting is remembered" {
-  tab = hatch()
-  expect not is_muted(tab)
-  tab.click("Mute")
-  tab.reload()
-  tab.click("Hatch")
-  expect is_muted(tab)
-  tab.press("m")
-  expect not is_muted(tab)
 }

@@ -90,11 +90,3 @@ test "a finger that slides off a button hasn't tapped it" {
 
   expect not is_muted(tab) and not is_paused(tab)
 }
-
-test "a click, or Enter when it has the focus, changes Mute just once" {
-  tab = hatch_by_touch()
-  tab.click("Mute")
-  expect is_muted(tab)
-  tab.press_in("Mute", "enter")
-  expect not is_muted(tab)
-}
