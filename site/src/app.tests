@@ -1,8 +1,7 @@
 // The page as a whole, from hatching to the next thaw.
-import test_tabs { css, role, wait }
+import test_tabs { role, wait }
 import ./helpers {
-  date, figures, hatch, hold, leaves, open_game, open_saved_text, panel, snow_here, stage,
-  wait_for_winter,
+  date, figures, hatch, hold, leaves, open_saved_text, panel, snow_here, stage, wait_for_winter,
 }
 import ./rules/tundra { Tundra }
 
@@ -34,22 +33,6 @@ test "the next summer begins where this one froze, on the date that was forecast
   expect tab.is_visible("Summer 2 of 7") and date(tab) == thaw
   expect panel(tab, "Forecast") == forecast and forecast[0] == "Thaw {thaw}"
   expect panel(tab, "Leaves") == ["0", "{eaten} in all"]
-}
-
-test "everything fits a phone, either way up" {
-  (width, height) = each((360, 640), (740, 360))
-  tab = open_game()
-  tab.resize(width, height)
-  expect not tab.overflows_horizontally(css(".sheet"))
-  tab.click("Hatch")
-  wait(1s)
-  boxes = tab.bounding_boxes(css(".hud .panel, .mute"))
-  expect boxes.size == 8
-  for i, box in boxes {
-    expect box.x >= 0.0 and box.x + box.width <= F64(width)
-    expect box.y >= 0.0 and box.y + box.height <= F64(height)
-    expect not boxes[..i].any(other => other.overlaps(box))
-  }
 }
 
 test "on an island whose likeliest place is in the water, it hatches on dry land, near a leaf" {

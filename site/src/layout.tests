@@ -1,7 +1,7 @@
 // That everything fits a phone, and leaves the caterpillar in view.
 import test_tabs { BoundingBox, BrowserTab, css, wait }
 import ./helpers {
-  go_to_summer, hold, open_ending, open_saved, open_summer, open_winter, saved_summer,
+  go_to_summer, hold, open_ending, open_game, open_saved, open_summer, open_winter, saved_summer,
 }
 import ./paint/camera { usual_zoom }
 import ./rules/life { Seasons }
@@ -55,22 +55,55 @@ fn expect_card_to_fit(tab: BrowserTab, selector: Str, screen: Vector, parts: Str
   expect boxes.size >= 2 and boxes.all(box => is_within(box, card))
 }
 
+// The longest figures are showing, and so is the longest advice.
+fn open_autumn() -> BrowserTab {
+  tab = open_summer(gorged(5), thaw: "June 23")
+  wait(36s)
+  expect_longest_advice(tab)
+  tab
+}
+
+fn expect_longest_advice(tab: BrowserTab) {
+  expect tab.has_text(css(".advice"), "Climb to bare, high ground.")
+}
+
+fn bring_up_take_back(tab: BrowserTab) {
+  hold(tab, "space", 250ms)
+  expect_longest_advice(tab)
+}
+
+// A summer's panels and buttons.
+fn panels(tab: BrowserTab) -> List<BoundingBox> { tab.bounding_boxes(css(".hud .panel, .mute")) }
+
+// There are this many, all on the screen and clear of each other.
+fn expect_panels_to_fit(boxes: [BoundingBox], screen: Vector, count: Int) {
+  expect boxes.size == count
+  for i, box in boxes {
+    expect is_within(box, whole(screen)) and not boxes[..i].any(other => other.overlaps(box))
+  }
+}
+
+fn is_clear_of_caterpillar(box: BoundingBox, screen: Vector) -> Bool {
+  distance_to(box, screen / 2.0) >= longest_body * usual_zoom(screen)
+}
+
+test "a new life's title and first summer fit a phone, either way up" {
+  tab = open_game()
+  screen = resize(tab, each((360, 640), (740, 360)))
+  expect not tab.overflows_horizontally(css(".sheet"))
+  tab.click("Hatch")
+  wait(1s)
+  expect_panels_to_fit(panels(tab), screen, 8)
+}
+
 test "a summer's panels fit, and leave room for the largest caterpillar whichever way it lies" {
   set_time_limit(180s)
-  tab = open_summer(gorged(5), thaw: "June 23")
-
-  // This is the longest advice.
-  wait(36s)
-  expect tab.has_text(css(".advice"), "Climb to bare, high ground.")
+  tab = open_autumn()
   for size in screens {
     screen = resize(tab, size)
-    boxes = tab.bounding_boxes(css(".hud .panel, .mute"))
-    expect boxes.size == 8
-    for i, box in boxes {
-      expect is_within(box, whole(screen)) and not boxes[..i].any(other => other.overlaps(box))
-      expect distance_to(box, screen / 2.0) >= longest_body * usual_zoom(screen)
-    }
-
+    boxes = panels(tab)
+    expect_panels_to_fit(boxes, screen, 8)
+    expect boxes.all(box => is_clear_of_caterpillar(box, screen))
     for name in ["calendar", "meals", "warmth", "forecast"] {
       expect not tab.overflows_horizontally(css(".{name}"))
     }
@@ -79,22 +112,20 @@ test "a summer's panels fit, and leave room for the largest caterpillar whicheve
 
 test "the take-back button fits, and moves and covers nothing" {
   set_time_limit(180s)
-  tab = open_summer(gorged(5), thaw: "June 23")
-  wait(36s)
+  tab = open_autumn()
   layouts = screens.map(size => {
     _ = resize(tab, size)
-    tab.bounding_boxes(css(".hud .panel, .mute"))
+    panels(tab)
   })
 
-  hold(tab, "space", 250ms)
-  expect tab.has_text(css(".advice"), "Climb to bare, high ground.")
+  bring_up_take_back(tab)
   for i, size in screens {
     screen = resize(tab, size)
     button = tab.bounding_box("Take back")
     others = tab.bounding_boxes(css(".hud .panel:not(.take-back), .mute"))
     expect others == layouts[i] and not others.any(other => other.overlaps(button))
     expect is_within(button, whole(screen)) and button.height >= 44.0
-    expect distance_to(button, screen / 2.0) >= longest_body * usual_zoom(screen)
+    expect is_clear_of_caterpillar(button, screen)
     expect distance_to(tab.bounding_box("Hold to curl"), Vector { x: button.x, y: button.y }) < 60.0
   }
 }
@@ -138,22 +169,11 @@ test "the ending shows its figures and buttons, and every column of its table" {
   }
 }
 
-// The longest figures and advice are showing, and so is "Take back".
-fn open_fullest_summer() -> BrowserTab {
-  tab = open_summer(gorged(5), thaw: "June 23")
-  wait(36s)
-  hold(tab, "space", 250ms)
-  expect tab.has_text(css(".advice"), "Climb to bare, high ground.")
-  tab
-}
-
 fn expect_summer_to_fit(tab: BrowserTab, size: (Int, Int)) {
   screen = resize(tab, size)
-  boxes = tab.bounding_boxes(css(".hud .panel, .mute"))
-  expect boxes.size == 9 and not tab.overflows_horizontally(css(".hud .panel"))
-  for i, box in boxes {
-    expect is_within(box, whole(screen)) and not boxes[..i].any(other => other.overlaps(box))
-  }
+  boxes = panels(tab)
+  expect_panels_to_fit(boxes, screen, 9)
+  expect not tab.overflows_horizontally(css(".hud .panel"))
 
   // No line is hidden or spills out of its panel, and the map keeps its shape.
   lines = tab.bounding_boxes(css(".hud .panel :is(h2, p, canvas)"))
@@ -164,7 +184,8 @@ fn expect_summer_to_fit(tab: BrowserTab, size: (Int, Int)) {
 
 test "on a phone on its side, the map leaves the growth in view" {
   set_time_limit(180s)
-  tab = open_fullest_summer()
+  tab = open_autumn()
+  bring_up_take_back(tab)
   for size in [(568, 280), (740, 280), (844, 290), (640, 300)] { expect_summer_to_fit(tab, size) }
 }
 
@@ -174,7 +195,8 @@ const heights: List<Int> = [280, 288, 296, 304, 312, 320, 400, 479, 480, 543, 54
 
 test "from 568 by 280 upward, all of a summer is on the screen, and nothing covers anything" {
   set_time_limit(300s)
-  tab = open_fullest_summer()
+  tab = open_autumn()
+  bring_up_take_back(tab)
   for width in widths {
     for height in heights { expect_summer_to_fit(tab, (width, height)) }
   }
