@@ -5,40 +5,20 @@ The page gets a frame only when the script gives it one, so two summers can be c
 pixel.
 """
 from support.chromium import open_browser
+from support.snippets import STEPPING, saved_life
 
 # These put the canvases on a GPU that's drawn in software, and let it crash any number of times.
 FLAGS = ["--enable-gpu", "--enable-gpu-rasterization", "--ignore-gpu-blocklist", "--use-gl=angle",
          "--use-angle=swiftshader", "--enable-unsafe-swiftshader", "--window-size=440,440",
          "--disable-gpu-process-crash-limit"]
 
-SETUP = """
-localStorage.clear()
-const sleep = time => new Promise(done => setTimeout(done, time))
-
-let waiting = [], now = 0
-window.requestAnimationFrame = wake => waiting.push(wake)
-
-// Each frame is a quarter of a day.
-window.pass = async count => {
-  for (let i = 0; i < count; i++) {
-    now += 250
-    for (const wake of waiting.splice(0)) wake(now)
-    await sleep(0)
-  }
-}
-
+SETUP = STEPPING + """
 // A hidden stage is one pixel wide, so this is much quicker.
 window.skipUntil = async isThere => {
   stage.style.display = "none"
   while (!isThere()) await pass(1)
   stage.style.display = ""
   await pass(4)
-}
-
-window.choose = async selector => {
-  while (!document.querySelector(selector)) await sleep(20)
-  document.querySelector(selector).click()
-  await sleep(0)
 }
 
 window.key = type => document.querySelector("main").dispatchEvent(
@@ -58,12 +38,6 @@ window.look = async () => {
   })
   return { words: document.body.innerText, pictures }
 }
-"""
-
-# Six summers that ended in a drift, so the seventh is short.
-SAVE = """
-const winter = { end: { place: { x: 2000, y: 1300 }, heading: 0 }, leaves: 0, trail: [] }
-localStorage.checkpoint = JSON.stringify({ seed: 7, seasons: Array(6).fill(winter) })
 """
 
 # Each stop has the steps that come before a reset, and those that come after it.
@@ -86,8 +60,8 @@ LAST_SUMMER = {
 }
 
 
-def play(browser, save, stops, has_resets):
-    browser.visit(SETUP + save)
+def play(browser, winters, stops, has_resets):
+    browser.visit(saved_life(winters) + SETUP)
     browser.wait_until("document.querySelector('.title')")
     for when, (before, after) in stops.items():
         browser.evaluate(f"(async () => {{ {before} }})()")
@@ -114,9 +88,9 @@ def expect_same(when, seen, expected):
 
 def main():
     with open_browser(seconds=300, flags=FLAGS) as browser:
-        for save, stops in [("", FIRST_SUMMER), (SAVE, LAST_SUMMER)]:
-            expected = dict(play(browser, save, stops, has_resets=False))
-            for when, seen in play(browser, save, stops, has_resets=True):
+        for winters, stops in [(0, FIRST_SUMMER), (6, LAST_SUMMER)]:
+            expected = dict(play(browser, winters, stops, has_resets=False))
+            for when, seen in play(browser, winters, stops, has_resets=True):
                 expect_same(when, seen, expected[when])
 
 

@@ -2,23 +2,17 @@
 """Pinches the built page on a touch screen. In a page test, a zoom ends as the fingers lift."""
 import itertools, math
 from support.chromium import open_browser
+from support.snippets import saved_life
 
 WIDTH, HEIGHT = 390, 700
 
 SETUP = """
-localStorage.clear()
-
 // An element's left, top, right and bottom on the glass, however far the page is enlarged.
 window.edges = selector => {
   const box = document.querySelector(selector).getBoundingClientRect(), view = visualViewport
   const x = at => (at - view.offsetLeft) * view.scale, y = at => (at - view.offsetTop) * view.scale
   return [x(box.left), y(box.top), x(box.right), y(box.bottom)]
 }
-"""
-
-SAVE = """
-const winter = { end: { place: { x: 2000, y: 1300 }, heading: 0 }, leaves: 0, trail: [] }
-localStorage.checkpoint = JSON.stringify({ seed: 7, seasons: [winter] })
 """
 
 SUMMER = [".calendar", ".meals", ".warmth", ".forecast", ".curl", ".pause", ".mute"]
@@ -28,8 +22,8 @@ class Phone:
     def __init__(self, browser):
         self.browser = browser
 
-    def open(self, has_save=False):
-        self.browser.visit(SETUP + (SAVE if has_save else ""), touch_screen=(WIDTH, HEIGHT))
+    def open(self, winters=0):
+        self.browser.visit(saved_life(winters) + SETUP, touch_screen=(WIDTH, HEIGHT))
         self.wait_for(".title")
 
     def wait_for(self, selector):
@@ -87,17 +81,17 @@ def enlarged_title_can_be_undone(phone):
     phone.expect_whole_summer("after a pinch on the title")
 
 
-# The way to each card that a summer follows, and its button.
+# For each card that a summer follows: the winters that are saved, the way there, and its button.
 CARDS = {
-    "title": (False, [], ".title .primary"),
-    "winter": (True, [(".title .primary", ".winter")], ".winter button"),
-    "pause": (False, [(".title .primary", ".hud"), (".pause", "dialog")], "dialog .primary"),
+    "title": (0, [], ".title .primary"),
+    "winter": (1, [(".title .primary", ".winter")], ".winter button"),
+    "pause": (0, [(".title .primary", ".hud"), (".pause", "dialog")], "dialog .primary"),
 }
 
 
 def any_enlarged_card_can_be_undone(phone):
-    for (card, (has_save, taps, button)), gap in itertools.product(CARDS.items(), [135, 260, 380]):
-        phone.open(has_save)
+    for (card, (winters, taps, button)), gap in itertools.product(CARDS.items(), [135, 260, 380]):
+        phone.open(winters)
         for target, result in taps:
             phone.tap(target)
             phone.wait_for(result)

@@ -4,11 +4,9 @@
 The page is given an offline audio context, so that nothing here depends on timing.
 """
 from support.chromium import open_browser
+from support.snippets import saved_life
 
-SETUP = """
-localStorage.clear()
-const winter = { end: { place: { x: 2000, y: 1300 }, heading: 0 }, leaves: 0, trail: [] }
-localStorage.checkpoint = JSON.stringify({ seed: 7, seasons: Array(7).fill(winter) })
+SETUP = saved_life(7) + """
 window.AudioContext = function () { return window.audio = new OfflineAudioContext(1, 40000, 8000) }
 
 window.choose = async label => {
