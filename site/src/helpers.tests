@@ -25,12 +25,17 @@ pub fn hatch() -> BrowserTab {
   tab
 }
 
-pub fn hatch_by_touch(width: Int = 390, height: Int = 700) -> BrowserTab {
+pub fn open_by_touch(width: Int = 390, height: Int = 700) -> BrowserTab {
   tab = open_blank_tab()
   tab.add_touch_screen()
   tab.resize(width, height)
   tab.set_frame_rate(4)
   tab.visit("/")
+  tab
+}
+
+pub fn hatch_by_touch(width: Int = 390, height: Int = 700) -> BrowserTab {
+  tab = open_by_touch(width: width, height: height)
   tab.tap("Hatch")
   tab
 }

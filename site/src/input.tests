@@ -1,9 +1,9 @@
 // Steering and curling by keys, the mouse and fingers. What a pause or a take-back does to them is
-// in pausing.tests and take_back.tests.
+// in pausing.tests and take_back.tests, and test/controls.py has what a page test can't press.
 import test_tabs { BrowserTab, css, role, wait }
 import ./helpers {
-  color_on_map, degrees, hatch, hatch_by_touch, hatching_place, hold, is_curled, leaves, map_mark,
-  open_saved, panel, snow_here, stage, stored_text, summers_in_place,
+  color_on_map, date, degrees, hatch, hatch_by_touch, hatching_place, hold, is_curled, leaves,
+  map_mark, open_saved, panel, snow_here, stage, stored_text, summers_in_place,
 }
 
 with test_tabs
@@ -39,6 +39,33 @@ test "the letters steer and curl as the arrows do" {
   tab.key_down(if key == "a" { "s" } else { "down" })
   wait(500ms)
   expect is_curled(tab)
+}
+
+test "left and right together cancel, so it crawls just as it does with neither" {
+  set_time_limit(180s)
+  tab = hatch()
+  turns: List<Text> = each([], ["left", "right"], ["a", "d"])
+  for key in turns + ["up"] { tab.key_down(key) }
+  wait(14s)
+  expect date(tab) == "June 29" and leaves(tab) == 4 and panel(tab, "Growth")[0] == "20"
+  expect degrees(tab) == 8 and snow_here(tab) == 26
+}
+
+// A crawl from where it hatches reaches other snow, and a leaf, in this long.
+fn stays_put(tab: BrowserTab) -> Bool {
+  wait(4s)
+  snow_here(tab) == 55 and leaves(tab) == 0
+}
+
+test "a crawl key does nothing while Ctrl, Alt or Meta is down" {
+  set_time_limit(120s)
+  tab = hatch()
+  modifier = each("ctrl", "alt", "meta")
+  for key in [modifier, "up"] { tab.key_down(key) }
+  expect stays_put(tab)
+  for key in ["up", modifier] { tab.key_up(key) }
+  tab.key_down("up")
+  expect not stays_put(tab)
 }
 
 test "Space rolls it down into deeper snow, even when a button has the focus" {
@@ -88,6 +115,20 @@ test "a press far away crawls there, and one close by only turns" {
   expect snow_here(tab) == stopped_at
 }
 
+test "the mouse outranks a crawl key, and a curl key outranks both" {
+  set_time_limit(120s)
+  tab = hatch()
+  wait(2s)
+  tab.point_at(role(:img, stage), 245.0, 220.0)
+  tab.pointer_down()
+  expect stays_put(tab)
+  tab.key_down("up")
+  expect stays_put(tab) and not is_curled(tab)
+  tab.key_down("space")
+  wait(250ms)
+  expect is_curled(tab)
+}
+
 test "the curl button curls it only while it's held" {
   tab = hatch()
   tab.point_at("Hold to curl", 10.0, 10.0)
@@ -96,6 +137,30 @@ test "the curl button curls it only while it's held" {
   expect is_curled(tab)
   tab.pointer_up()
   wait(1s)
+  expect not is_curled(tab)
+}
+
+test "the mouse lets go of the curl button by sliding off, and sliding back doesn't press it" {
+  tab = hatch()
+  tab.point_at("Hold to curl", 15.0, 15.0)
+  tab.pointer_down()
+  wait(500ms)
+  expect is_curled(tab)
+  for y in [-90.0, 15.0] {
+    tab.point_at("Hold to curl", 15.0, y)
+    wait(500ms)
+    expect not is_curled(tab)
+  }
+}
+
+test "a finger that slides off the curl button keeps it curled" {
+  tab = hatch_by_touch()
+  tab.finger_down("Hold to curl", 15.0, 15.0)
+  tab.finger_move("Hold to curl", 15.0, -90.0)
+  wait(1s)
+  expect is_curled(tab)
+  tab.finger_up()
+  wait(500ms)
   expect not is_curled(tab)
 }
 

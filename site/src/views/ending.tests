@@ -3,7 +3,7 @@ import ../checkpoint { Checkpoint }
 import ../helpers {
   at_frost, color_near_middle, crawling, figures, go_to_flight, hatching_place, open_ending,
   open_flight, open_game, open_saved, open_winter, panel, saved_summer, stage, store_save,
-  wait_for_winter,
+  stored_text, wait_for_winter,
 }
 import ../paint/camera
 import ../rules/life { Season }
@@ -131,6 +131,20 @@ test "the ending lights up the trail that was just crawled, and a worse moth set
     color = tab.color_at(role(:img, stage), pixel.x, pixel.y)
     expect color == TestColor { r: 0xe7, g: 0x9b, b: 0xff, a: 255 }
   }
+}
+
+test "flying again repeats the flight, and changes neither the card nor the save" {
+  set_time_limit(120s)
+  tab = open_ending(eastward(7).map(it => Season { ..it, leaves: 1, counted_growth: 5 }))
+  saved = stored_text(tab)
+  expect tab.is_visible("A wisp of a moth") and figures(tab) == ["7", "35", "28 mm", "35"]
+  tab.click("Fly again")
+  expect tab.texts(css(".caption p")) == ["Wings, at last."]
+  wait(3500ms)
+  expect tab.texts(css(".caption p")) == ["Back over summer 7: 1 leaf"]
+  wait(8s)
+  expect tab.is_visible("A wisp of a moth") and figures(tab) == ["7", "35", "28 mm", "35"]
+  expect stored_text(tab) == saved
 }
 
 test "a better record from before is still the best" {
