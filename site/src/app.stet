@@ -48,7 +48,7 @@ task pause_when_left {
 
 fn press_key(event: KeyEvent) {
   if game.phase != :playing {
-    input.ignore_if_held_over(event)
+    input.key_down_outside_play(event)
     return
   }
 
@@ -56,7 +56,7 @@ fn press_key(event: KeyEvent) {
     some(_) if event.repeat => {}
     some(:pause) => game.pause()
     some(:take_back) => game.take_back()
-    none => input.key_down(event)
+    none => input.key_down_in_play(event)
   }
 }
 

@@ -51,7 +51,7 @@ pub live frost = if @phase == :freezing { min(@phase_seconds / freezing_seconds,
 
 // Each screen starts with nothing held. A pause is part of its summer, so it doesn't come by this.
 fn enter(phase: Phase) {
-  input.release_all()
+  input.start_screen()
   @phase = phase
   @phase_seconds = 0.0
 }
@@ -91,8 +91,7 @@ pub fn resume() {
 
 // A summer is too short to spend in another window, where nothing is heard being let go.
 pub fn leave_window() {
-  input.release_all()
-  input.let_go_of_curl()
+  input.let_go_of_everything()
   pause()
 }
 

@@ -7,51 +7,56 @@ import ./rules/vector { Vector }
 // A press this near its head, in map units, turns the caterpillar without moving it.
 pub const turning_circle = 70.0
 
-type Move = forward | left | right | curl
-
 // These are physical keys, so the letters keep their shape on any keyboard.
-table move_for(code: Str) -> Move? {
-  "ArrowUp" or "KeyW"              => some(:forward)
-  "ArrowLeft" or "KeyA"            => some(:left)
-  "ArrowRight" or "KeyD"           => some(:right)
-  "ArrowDown" or "KeyS" or "Space" => some(:curl)
-  else                             => none
+table Move | codes: List<Text> {
+  forward  | ["ArrowUp", "KeyW"]
+  left     | ["ArrowLeft", "KeyA"]
+  right    | ["ArrowRight", "KeyD"]
+  curl     | ["ArrowDown", "KeyS", "Space"]
 }
 
-// What the player is holding down.
+// What the player is holding down. A key is held from when it's pressed or repeats until it's let
+// go, except that a stale key's repeats don't count. It's stale until it's pressed anew.
 pub type Held {
   keys: Set<Text> = Set(),
+  stale_keys: Set<Text> = Set(),
   on_stage: Presses = Presses(),
   on_curl_button: Presses = Presses(),
-  // After a take-back, or leaving the window, a curl key only counts if it's been pressed anew.
-  pressed_anew: Set<Text>? = none,
 }
 
 pub var held = Held {}
 
-fn note_if_fresh(event: KeyEvent) {
-  if not event.repeat and edit @held.pressed_anew is some(codes) { codes.add(event.code) }
+// Nothing is held as a screen comes up, but a stale key still hasn't been pressed anew.
+pub fn start_screen() { @held = Held { stale_keys: @held.stale_keys } }
+
+// These two make the curl keys stale, or one that's still down would begin a roll as it repeated.
+pub fn let_go_of_curl() {
+  @held.keys.retain(code => not Move.curl.codes.has(code))
+  @held.stale_keys = Set.of(Move.curl.codes)
+  @held.on_curl_button = Presses()
 }
 
-fn counts_as_let_go(code: Str) -> Bool {
-  move_for(code) == some(:curl) and @held.pressed_anew is some(codes) and not codes.has(code)
-}
+pub fn let_go_of_everything() { @held = Held { stale_keys: Set.of(Move.curl.codes) } }
 
-pub fn key_down(event: KeyEvent) {
-  note_if_fresh(event)
-  if move_for(event.code) is none or event.ctrl or event.meta or event.alt { return }
+pub fn key_down_in_play(event: KeyEvent) {
+  if not event.repeat { @held.stale_keys.swap_remove(event.code) }
+  is_a_move = Move.all.any(move => move.codes.has(event.code))
+  if not is_a_move or event.ctrl or event.meta or event.alt { return }
   event.prevent_default()
-  if not counts_as_let_go(event.code) { @held.keys.add(event.code) }
+  if not @held.stale_keys.has(event.code) { @held.keys.add(event.code) }
+}
+
+// A press on a card or a dialog holds nothing, but it's a press anew. A key that's still down from
+// before, as Space is from a last roll, mustn't work a button or close the dialog.
+pub fn key_down_outside_play(event: KeyEvent) {
+  if not event.repeat {
+    @held.stale_keys.swap_remove(event.code)
+  } else if event.key is " " | "Escape" {
+    event.prevent_default()
+  }
 }
 
 pub fn key_up(event: KeyEvent) { @held.keys.swap_remove(event.code) }
-
-// A key may still be down from before a card or a dialog came up, as Space is from a last roll, and
-// mustn't press its button or close it.
-pub fn ignore_if_held_over(event: KeyEvent) {
-  note_if_fresh(event)
-  if event.repeat and event.key is " " | "Escape" { event.prevent_default() }
-}
 
 fn pixel_of(event: PointerEvent) -> Vector { Vector { x: event.x, y: event.y } }
 
@@ -76,15 +81,7 @@ pub fn slide_on_curl_button(event: PointerEvent) {
   if not is_over and not event.touch and not event.pen { @held.on_curl_button.lift(event.id) }
 }
 
-pub fn let_go_of_curl() {
-  @held.keys.retain(code => move_for(code) != some(:curl))
-  @held.pressed_anew = Set<Text>()
-  @held.on_curl_button = Presses()
-}
-
-pub fn release_all() { @held = Held { pressed_anew: @held.pressed_anew } }
-
-fn is_held(move: Move) -> Bool { @held.keys.any(code => move_for(code) == some(move)) }
+fn is_held(move: Move) -> Bool { move.codes.any(code => @held.keys.has(code)) }
 
 pub fn controls(camera: Camera, head: Vector) -> Controls {
   if is_held(:curl) or @held.on_curl_button.latest() is not none {

@@ -18,7 +18,8 @@ const longest_frame_seconds = 0.25
 // A canvas with more pixels than this is slow to paint.
 const most_pixels = 3_000_000.0
 
-// A touch makes no click, which would press whatever a pause had put under the finger.
+// A finger is held here for a long time. So it opens no menu, and it makes no click as it lifts,
+// which would press whatever a pause had put under it.
 pub view Stage() {
   <canvas
     id="stage"

@@ -116,6 +116,8 @@ view Advice() {
   </div>
 }
 
+// As on the canvas, a finger that's held here opens no menu, and makes no click as it lifts, which
+// would press whatever a pause had put under it.
 view CurlButton() {
   <button
     class="plain panel curl"

@@ -8,7 +8,7 @@ pub view PauseDialog() {
   <dialog.Dialog
     aria-label="Paused"
     on.close={game.resume()}
-    on.keydown={input.ignore_if_held_over(event)}
+    on.keydown={input.key_down_outside_play(event)}
   >
     <div class="stack">
       <h1>"Paused"</h1>
