@@ -1,4 +1,4 @@
-// Where the camera wants to be in each phase of the game.
+// Where the camera wants to be in each phase of the game, and how it gets there.
 import ./game
 import ./paint/camera { Camera, usual_zoom }
 import ./rules/flight { unfolding_seconds }
@@ -14,6 +14,17 @@ pub fn wanted_camera(screen: Vector) -> Camera {
     :flight => following_moth(usual)
     :ending => camera.framing(game.moth_flight.route.map(point => point.place), screen)
   }
+}
+
+// The camera as a frame begins. A held press is aimed through it, so it cuts straight back after a
+// take-back, where gliding would steer the caterpillar astray.
+pub fn after_any_cut(camera: Camera, screen: Vector) -> Camera {
+  if game.has_just_taken_back { wanted_camera(screen) } else { camera }
+}
+
+// The camera once a frame's time has passed. It waits out a pause, so a held press keeps its aim.
+pub fn after_gliding(camera: Camera, screen: Vector, seconds: F64) -> Camera {
+  camera.eased_toward(wanted_camera(screen), if game.phase == :paused { 0.0 } else { seconds })
 }
 
 fn looking_ahead(usual: Camera) -> Camera {

@@ -37,6 +37,9 @@ var ticker = Ticker()
 // Where the caterpillar was a tick ago.
 var last_place: Vector? = none
 
+// This is true from a take-back until the next frame.
+pub var has_just_taken_back = false
+
 // A screen's frames don't line up with the ticks, so the picture goes smoothly between two of them.
 pub live drawn_place = (@last_place else @place).blend(@place, @ticker.share())
 live place = @life.summer.caterpillar.place
@@ -56,13 +59,20 @@ fn enter(phase: Phase) {
   @phase_seconds = 0.0
 }
 
+// After a jump to another time and place, the picture mustn't show the old bites, or slide the
+// caterpillar over from where it was.
+fn forget_last_moments() {
+  @bites.clear()
+  @last_place = none
+  @has_just_taken_back = false
+}
+
 pub fn begin() {
   if @life.seasons.is_empty() { wake() } else { enter(:winter) }
 }
 
 pub fn wake() {
-  @bites.clear()
-  @last_place = none
+  forget_last_moments()
   chimes.thaw()
   enter(:playing)
 }
@@ -98,8 +108,8 @@ pub fn leave_window() {
 pub fn take_back() {
   if @phase != :playing or not @life.take_back() { return }
   input.let_go_of_curl()
-  @bites.clear()
-  @last_place = none
+  forget_last_moments()
+  @has_just_taken_back = true
 }
 
 pub action ask_to_start_over() {
@@ -132,21 +142,29 @@ task follow_checkpoint {
 
   ask_to_start_over.stop()
   @life = checkpoint.load()
-  @bites.clear()
-  @last_place = none
+  forget_last_moments()
   enter(:title)
 }
 
-// A moth that was saved before there was growth set no record at its last frost.
-task record_saved_moth {
+// "Your best" is the most growth of any moth. This one counts even if the record has been erased.
+pub fn best_growth() -> Int { max(checkpoint.best, @life.total_growth()) }
+
+// A moth is recorded as soon as it's saved, since another life may replace it before it has flown.
+fn record_if_moth(life: Life) {
+  if life.is_moth() { checkpoint.record_moth(life.total_growth()) }
+}
+
+// A moth that was saved before there was growth set no record then, so it does as it's loaded.
+task record_older_moth {
   run while @life.is_moth()
   restart on @life.total_growth()
 
-  if @life.total_growth() > checkpoint.best { checkpoint.record_moth(@life.total_growth()) }
+  if @life.total_growth() > checkpoint.best { record_if_moth(@life) }
 }
 
 pub fn pass_time(seconds: F64, controls: Controls) {
   @phase_seconds += seconds
+  @has_just_taken_back = false
   match @phase {
     :playing => play(u32((1e6 * seconds).round().to_int_clamped(0, 1_000_000)), controls)
     :freezing if @frost == 1.0 => begin_winter()
@@ -180,7 +198,7 @@ fn freeze() {
   var next_year = copy @life
   next_year.overwinter()
   checkpoint.save(next_year)
-  if next_year.is_moth() { checkpoint.record_moth(next_year.total_growth()) }
+  record_if_moth(next_year)
   chimes.frost()
   enter(:freezing)
 }

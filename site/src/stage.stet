@@ -1,6 +1,6 @@
 // The canvas that fills the window, and the loop that moves and draws each frame.
 import browser
-import ./framing { wanted_camera }
+import ./framing
 import ./game
 import ./input
 import ./paint/brush { Pen, hex }
@@ -39,22 +39,17 @@ fn animate(canvas: HTMLCanvasElement) {
 
   // This stills the snowfall, the breeze and the aurora, which only move for show.
   is_calm = Window.matches_media("(prefers-reduced-motion: reduce)")
-  var camera = wanted_camera(fit(pen))
-  var had_taken_back = false
+  var camera = framing.wanted_camera(fit(pen))
   var last_frame = await Window.next_frame()
   loop {
     now = await Window.next_frame()
     seconds = min((now - last_frame) / 1000.0, longest_frame_seconds)
     last_frame = now
 
-    // A press is aimed through the camera, so gliding back after a take-back would steer it astray.
-    if game.life.summer.has_taken_back and not had_taken_back { camera = wanted_camera(fit(pen)) }
-    had_taken_back = game.life.summer.has_taken_back
+    screen = fit(pen)
+    camera = framing.after_any_cut(camera, screen)
     game.pass_time(seconds, input.controls(camera, game.drawn_place))
-
-    // For the same reason, the camera doesn't catch up during a pause.
-    gliding_seconds = if game.phase == :paused { 0.0 } else { seconds }
-    camera = camera.eased_toward(wanted_camera(fit(pen)), gliding_seconds)
+    camera = framing.after_gliding(camera, screen, seconds)
     draw(pen, camera, scenery, if is_calm { 0.0 } else { now / 1000.0 })
   }
 }

@@ -1,7 +1,6 @@
 // The moth's flight, and the story of its life.
 import fields
 import extra/data_table
-import ../checkpoint
 import ../game
 import ../rules/calendar { date }
 import ../rules/flight
@@ -50,7 +49,7 @@ pub view EndingCard() {
       <div><dt>"Leaves eaten"</dt><dd>"{game.life.total_leaves()}"</dd></div>
       <div><dt>"Growth"</dt><dd>{@growth.with_commas()}</dd></div>
       <div><dt>"Wingspan"</dt><dd>"{flight.wingspan(@growth)} mm"</dd></div>
-      <div><dt>"Your best"</dt><dd>{max(checkpoint.best, @growth).with_commas()}</dd></div>
+      <div><dt>"Your best"</dt><dd>{game.best_growth().with_commas()}</dd></div>
     </dl>
     <div class="buttons choices">
       <button class="primary" on.click={game.hatch_on_new_island()}>"New island"</button>

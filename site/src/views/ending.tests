@@ -154,6 +154,12 @@ test "a better record from before is still the best" {
   expect figures(tab) == ["280", "805", "39 mm", "900"]
 }
 
+test "the moth that's showing counts as the best, even if the record is erased" {
+  tab = open_ending(eastward(7))
+  tab.store(:local, "most growth", none)
+  expect figures(tab)[3] == "805"
+}
+
 test "a new life starts afresh, on the same island or another" {
   set_time_limit(120s)
   tab = open_ending(eastward(7))
