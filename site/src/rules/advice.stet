@@ -1,13 +1,12 @@
 // The most useful thing to tell the player just now.
-import ./calendar { days_until_frost }
-import ./life { Life, summer_count }
+import ./calendar { days_until_frost, drift_depth }
+import ./life { Life }
 import ./sun
 import ./vector { Vector }
 
 // The frost is announced this many days ahead.
 pub const warning_days = 14
 
-const deep_snow = 20
 const chilly = 13_000
 const toasty = 26_000
 
@@ -26,8 +25,8 @@ pub table Advice | words: Str {
 
 pub fn for_life(life: Life) -> Advice? {
   if days_until_frost(life.summer.day()) > warning_days { return for_body(life) }
-  if life.seasons.size == summer_count - 1 { return :last_meal }
-  if life.snow_here() >= deep_snow { :leave_drift } else { :stay_here }
+  if life.is_last_summer() { return :last_meal }
+  if life.snow_here() >= drift_depth { :leave_drift } else { :stay_here }
 }
 
 fn for_body(life: Life) -> Advice? {

@@ -8,6 +8,9 @@ pub const frost_day = 70
 pub const frost_tick = frost_day * ticks_per_day
 pub const deepest_snow = 140
 
+// Snow that's this many centimeters deep, or more, is called a drift.
+pub const drift_depth = 20
+
 const melt_per_day = 4
 
 // Days since June 1. The frost comes on August 10.

@@ -49,21 +49,21 @@ pub type Life {
   pub readonly seasons: Seasons,
   pub readonly summer: Summer,
 }
-  claim @summer.thaw == thaw_day(@tundra.land.snow_depth(checkpoint(@tundra, @seasons).place))
+  claim @summer.thaw == thaw_day(@tundra.land.snow_depth(waking_spot(@tundra, @seasons).place))
   claim @summer.tick >= first_tick_of(@summer.thaw)
   claim if @summer.tick == first_tick_of(@summer.thaw) {
-    identical(@summer.caterpillar.spot(), checkpoint(@tundra, @seasons))
+    identical(@summer.caterpillar.spot(), waking_spot(@tundra, @seasons))
       and (@summer.has_taken_back or @summer.leaf_count() == 0)
   }
   claim every id in @summer.eaten { 0 <= id < @tundra.leaves.size }
   claim if @seasons.size == summer_count { @summer.tick == first_tick_of(@summer.thaw) }
-  claim identical(@summer.footprints[0], checkpoint(@tundra, @seasons).place)
+  claim identical(@summer.footprints[0], waking_spot(@tundra, @seasons).place)
   // No take-back reaches behind the thaw, or moves the start of the trail.
   claim if @summer.latest_roll is some(start) {
     start.tick >= first_tick_of(@summer.thaw)
-      and identical(start.footprints[0], checkpoint(@tundra, @seasons).place)
+      and identical(start.footprints[0], waking_spot(@tundra, @seasons).place)
       and if start.tick == first_tick_of(@summer.thaw) {
-        identical(start.caterpillar.spot(), checkpoint(@tundra, @seasons))
+        identical(start.caterpillar.spot(), waking_spot(@tundra, @seasons))
       }
   }
   // It has the moults that its earlier summers earned, so this one's growth brings none yet.
@@ -74,7 +74,8 @@ pub type Life {
     every id in last.eaten { @summer.bitter.has(id) }
   }
 
-fn checkpoint(tundra: Tundra, seasons: [Season]) -> Spot {
+// Where the summer after these begins.
+fn waking_spot(tundra: Tundra, seasons: [Season]) -> Spot {
   seasons.last()?.end else tundra.hatching
 }
 
@@ -99,6 +100,7 @@ pub fn Life.new(take tundra: Tundra, take seasons: Seasons = []) -> Life {
   Life { tundra: Frozen.of(tundra), seasons, summer }
 }
 
+pub fn Life.is_last_summer(self) -> Bool { @seasons.size == summer_count - 1 }
 pub fn Life.is_moth(self) -> Bool { @seasons.size == summer_count }
 
 // A take-back can return to the thaw's moment, but that summer is still under way.
@@ -259,5 +261,5 @@ pub fn Life.thaw_of(self, index: Size) -> Day {
   spec woke_at = if index == 0 { @tundra.hatching.place } else { @seasons[index - 1].end.place }
   claim result == thaw_day(@tundra.land.snow_depth(woke_at))
 
-  thaw_day(@tundra.land.snow_depth(checkpoint(@tundra, @seasons[..index]).place))
+  thaw_day(@tundra.land.snow_depth(waking_spot(@tundra, @seasons[..index]).place))
 }

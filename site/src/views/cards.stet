@@ -1,6 +1,6 @@
 // The cards that are shown before and between summers.
 import ../game
-import ../rules/calendar { date, days_until_frost }
+import ../rules/calendar { date, days_until_frost, drift_depth }
 import ../rules/growth { growth_to_next_moult, reach }
 import ../rules/life { summer_count }
 import ./help { Help }
@@ -71,9 +71,8 @@ view MoultNews() {
   }
 }
 
-table winter_title(snow: Int) -> Str {
-  0..=11  => "Frozen on windswept ground"
-  12..=19 => "Frozen under a thin blanket"
-  20..=89 => "Frozen in a drift"
-  else    => "Buried in a deep drift"
+fn winter_title(snow: Int) -> Str {
+  if snow < 12 { return "Frozen on windswept ground" }
+  if snow < drift_depth { return "Frozen under a thin blanket" }
+  if snow < 90 { "Frozen in a drift" } else { "Buried in a deep drift" }
 }

@@ -93,7 +93,7 @@ view Forecast() {
     <h2>"If you froze here"</h2>
     <p class="figure">"Thaw {date(thaw_day(@snow))}"</p>
     <p class="detail">"{@snow} cm of snow"</p>
-    if game.life.seasons.size < summer_count - 1 {
+    if not game.life.is_last_summer() {
       <p class="detail">"{days_of_june(thaw_day(@snow)).with_noun("day", "days")} of June"</p>
     }
   </section>
