@@ -8,7 +8,7 @@ import ./help { Help }
 pub view TitleCard() {
   live winter = game.life.seasons.size
 
-  <section class="sheet panel beside title" aria-label="Title">
+  <section class="sheet panel title" aria-label="Title">
     <h1>"Seven Short Summers"</h1>
     <div class="prose">
       <p>

@@ -35,21 +35,15 @@
 
 .choices button { font-size: inherit }
 
+/* The card, which style.css sizes, can be too narrow here for the table's five columns. */
 @media (width < 72rem) {
-  /* The table's frame reaches 10 pixels into this. */
-  section.sheet { padding-inline: 0.65rem }
-  section.sheet dd { font-size: 1.1rem }
   .summers :global(:is(th, td)) { padding: 0.2rem 0.15rem; font-size: 0.78rem }
   .summers :global(:is(th, td):first-child) { text-align: start }
   .summers :global(th), .summers :global(th *) { white-space: normal }
 }
 
+/* It's narrowest on a phone on its side. */
 @media (width < 46rem) and (aspect-ratio > 1.2) {
-  section.sheet { left: 0.5rem; width: calc(45vw - 0.5rem) }
   .summers :global(:is(th, td)) { padding-inline: 0.1rem; font-size: clamp(0.62rem, 2vw, 0.78rem) }
   .choices button { padding-inline: 0.2rem; font-size: 0.72rem }
-}
-
-@media (aspect-ratio <= 1.2) {
-  section.sheet { max-height: 58% }
 }

@@ -42,7 +42,7 @@ fn lines_of(story: Life) -> List<Line> {
 pub view EndingCard() {
   live growth = game.life.total_growth()
 
-  <section class="sheet panel beside" aria-label="Ending" tabindex="-1" autofocus>
+  <section class="sheet panel ending" aria-label="Ending" tabindex="-1" autofocus>
     <h2>"After seven summers"</h2>
     <h1>{flight.description(@growth)}</h1>
     <dl>

@@ -19,6 +19,7 @@ kbd { border-color: #66739a; background: #2c3859; color: var(--paper); font-size
   .with-keys { display: none }
 }
 
+/* Compact, as style.css calls it. */
 @media (width < 46rem), (height < 30rem) {
   ul { gap: 0.35rem }
   li { column-gap: 0.5rem }

@@ -115,7 +115,7 @@ section.panel, .meals { padding: 0.7rem 0.9rem }
   from { scale: 1.18 }
 }
 
-/* On a phone, the panels leave the middle clear for the largest caterpillar, whichever way it lies. */
+/* Compact, as style.css calls it: the middle stays clear for the largest caterpillar, at any angle. */
 @media (width < 46rem), (height < 30rem) {
   .hud { grid-template-columns: 9.2rem minmax(0, 1fr) 9.2rem; gap: 0.3rem; padding: var(--edge) }
   section.panel, .meals { padding: 0.3rem 0.55rem }
@@ -124,13 +124,18 @@ section.panel, .meals { padding: 0.7rem 0.9rem }
   .forecast .figure { font-size: 1rem }
 
   /* The rest of its column is 13.75rem tall, and the map shrinks to the height that's left. */
-  .forecast canvas { max-width: calc((100dvh - 13.75rem) * 364 / 260); margin: 0.2rem auto 0.25rem }
+  .forecast canvas {
+    max-width: calc((100dvh - 13.75rem) * var(--map-width) / var(--map-height));
+    margin: 0.2rem auto 0.25rem;
+  }
+
   .detail { font-size: 0.72rem; line-height: 1.25 }
   .bar { margin: 0.2rem 0 }
   .advice p { padding: 0.3rem 0.5rem; font-size: 0.8rem; line-height: 1.2 }
   .curl { padding-block: 1rem }
 }
 
+/* Narrow: there's no middle column, so the advice has a row of its own. */
 @media (width < 36rem) and (orientation: portrait) {
   .hud {
     grid-template:
@@ -146,7 +151,7 @@ section.panel, .meals { padding: 0.7rem 0.9rem }
   .advice { align-self: start }
 }
 
-/* There's no room for advice above the caterpillar, so it goes under the calendar. */
+/* Below 34rem, that row would cover the caterpillar, so the advice goes under the calendar. */
 @media (width < 36rem) and (orientation: portrait) and (height < 34rem) {
   .hud {
     grid-template-areas:
@@ -163,6 +168,7 @@ section.panel, .meals { padding: 0.7rem 0.9rem }
   .take-back > :global(svg) { display: none }
 }
 
+/* On the smallest phones, either way up, the advice has only a thin column. */
 @media (width < 32rem) and (height < 34rem) {
   .advice p { font-size: 0.72rem }
 }

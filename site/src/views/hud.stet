@@ -11,6 +11,10 @@ import ../rules/life { summer_count }
 import ../rules/warmth
 import ../taps
 
+// The map's canvas has this many pixels, in the island's shape.
+const map_width = 364
+const map_height = 260
+
 pub view Hud() {
   <div class="hud">
     <Calendar/>
@@ -84,8 +88,10 @@ view Forecast() {
 
   <section class="panel forecast" aria-label="Forecast">
     <canvas
-      width="364"
-      height="260"
+      width={map_width}
+      height={map_height}
+      style.--map-width={map_width}
+      style.--map-height={map_height}
       role="img"
       aria-label="A map of the island, where deeper drifts are whiter"
       on.mount={await keep_map_drawn(element)}
