@@ -50,6 +50,9 @@ class Phone:
         for step in range(1, 7):
             self.touch("touchMove", [(x + (to_x - x) * step / 6, y + (to_y - y) * step / 6)
                                      for (x, y), (to_x, to_y) in zip(starts, ends)])
+
+            # `touch` needs the new scale, which reaches the page a frame or two late.
+            self.browser.wait_for_frames(3)
         self.touch("touchEnd", [])
         self.browser.wait_for_frames(3)
 
